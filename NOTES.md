@@ -1,0 +1,16 @@
+# Notes
+
+## Open questions about the spec
+- **What is "the rest combined" when several items are tied to a line's edges?** They stand side by side, so their heights aren't added. A line is as tall as the tallest of its tied items, or as everything on its own baseline taken together, whichever is more.
+- **Where does the text go when a top item and a bottom item are both taller than it?** It stays at the edge that the taller one is tied to, and at the top if they're equal. So the shorter one moves nothing.
+- **Does snapping to a grid make a line taller?** No. It moves the whole line down, and the slack is a gap between lines.
+- **Does a box's background grow to cover taller runs inside it?** No. It covers the box's own reach, as in CSS.
+
+## Rules that must always hold
+1. Nothing sticks out of its line.
+2. Lines never overlap.
+3. Runs that are aligned to the same baseline get exactly the same baseline coordinate, and every other run is exactly where its rule puts it.
+4. A top- or bottom-aligned item enlarges its line only when it's taller than the rest combined. No line is taller than it has to be.
+5. With a grid, every line's baseline is on it, and no line skips a grid line that it could have used.
+6. A run that crosses lines gets one background piece for each of its parts, with one start and one end.
+7. A selection covers what's between its two ends, with no stripes between lines and nothing painted twice.
