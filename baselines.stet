@@ -1,3 +1,31 @@
 // Aligns text runs, icons and nested inline boxes vertically, within lines that are already broken.
+//
+// Every distance is a whole number of a unit that the caller chooses, such as 1/64 of a pixel, so
+// that equal positions are exactly equal. x grows to the right, and y grows downward.
 
 pub module
+
+part input, line
+
+pub data Options {
+  // Where the paragraph starts, such as the bottom of the one before it.
+  top: Coordinate = 0,
+  // The space between one line and the next.
+  gap: Length = 0,
+}
+
+// A paragraph that has been laid out. It has one line for each that was passed in.
+pub type Layout { pub readonly lines: List<PlacedLine> }
+
+// Works out how tall each line is, and where each run goes. `font` is the paragraph's own font.
+// Every line has room for it, even an empty one.
+pub fn lay_out(lines: [Line], font: Metrics, options: Options = Options {}) -> Layout {
+  var placed = List<PlacedLine>(), free_from: Int = options.top
+  for line in lines {
+    next = place_line(line, font, free_from)
+    free_from = next.bounds.bottom + options.gap
+    placed.push(next)
+  }
+
+  Layout { lines: placed }
+}

@@ -1,0 +1,17 @@
+import baselines { Line, Metrics, PlacedLine, Rect, Run, lay_out }
+
+// The paragraph's font in most tests. It's 15 tall.
+pub const body = Metrics { ascent: 12, descent: 3 }
+
+pub fn text(ascent: Int, descent: Int) -> Run { Run.leaf(0, Metrics { ascent, descent }, 10) }
+
+pub fn one_line(take runs: List<Run>) -> PlacedLine { lay_out([Line { runs }], body).lines[0] }
+
+pub fn rect(left: Int, top: Int, right: Int, bottom: Int) -> Rect {
+  Rect { left, top, right, bottom }
+}
+
+// Returns the y of a line's top, baseline and bottom.
+pub fn levels(line: PlacedLine) -> (Int, Int, Int) {
+  (line.bounds.top, line.baseline, line.bounds.bottom)
+}
