@@ -1,0 +1,28 @@
+import baselines { Run }
+import ./helpers { body, levels, one_line, rect, text }
+
+test "a box comes before its contents, and is as wide as they are" {
+  inner = Run.box(3, body, [Run.leaf(4, body, 5), Run.leaf(5, body, 7)])
+  line = one_line([
+    Run.leaf(1, body, 10),
+    Run.box(2, body, [inner, Run.leaf(6, body, 1)]),
+    Run.leaf(7, body, 2),
+  ])
+  expect line.runs.map(run => run.id) == [1, 2, 3, 4, 5, 6, 7]
+  expect line.runs.map(run => run.parent) == [none, none, 1, 2, 2, 1, none]
+  expect line.runs.map(run => run.bounds.left) == [0, 10, 10, 10, 15, 22, 23]
+  expect line.runs.map(run => run.bounds.right) == [10, 23, 22, 15, 22, 23, 25]
+  expect line.bounds.right == 25
+}
+
+test "a tall run enlarges its line, but not the box that it's in" {
+  line = one_line([Run.box(1, body, [text(30, 9)])])
+  expect levels(line) == (0, 30, 39)
+  expect line.runs[0].bounds == rect(0, 18, 10, 33)
+}
+
+test "an empty box has no width, but still needs its height" {
+  line = one_line([Run.box(1, text(20, 5).metrics, [])])
+  expect line.bounds == rect(0, 0, 0, 25)
+  expect line.runs[0].bounds == line.bounds
+}
