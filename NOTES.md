@@ -14,3 +14,7 @@
 5. With a grid, every line's baseline is on it, and no line skips a grid line that it could have used.
 6. A run that crosses lines gets one background piece for each of its parts, with one start and one end.
 7. A selection covers what's between its two ends, with no stripes between lines and nothing painted twice.
+
+## Other rules
+- A third, a fifth or a half of a parent's size is rounded down to a whole unit. A `:middle` run that can't be centered exactly is half a unit low.
+- An empty box still needs room for its own height.

@@ -3,7 +3,7 @@
 part of baselines
 
 // A run without its contents. `parent` is the index of the box that it's directly inside.
-data Item { id: Int, metrics: Metrics, parent: Size?, left: Int, right: Int }
+data Item { id: Int, metrics: Metrics, align: Align, parent: Size?, left: Int, right: Int }
 
 // A line's items, with each box before its contents, and the x at which they end.
 data Row { items: List<Item>, right: Int }
@@ -29,7 +29,14 @@ fn flatten(line: Line) -> Row {
       :box(runs) => levels.push(Level { box: items.size, rest: runs })
     }
 
-    items.push(Item { id: run.id, metrics: run.metrics, parent: level.box, left, right: x })
+    items.push(Item {
+      id: run.id,
+      metrics: run.metrics,
+      align: run.align,
+      parent: level.box,
+      left,
+      right: x,
+    })
   }
 
   Row { items, right: x }

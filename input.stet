@@ -5,10 +5,35 @@ part of baselines
 // These ranges leave so much of an Int unused that it would take hundreds of millions of the
 // largest runs to overflow a position.
 pub type Length = Int where 0 <= it <= 1 << 32
+pub type Shift = Int where -(1 << 32) <= it <= 1 << 32
 pub type Coordinate = Int where -(1 << 62) <= it <= 1 << 62
 
 // How far a run reaches above and below its baseline.
-pub data Metrics { ascent: Length, descent: Length = 0 }
+pub data Metrics {
+  ascent: Length,
+  descent: Length = 0,
+  // The height of a lowercase x, for `:middle` runs inside this one. If it's none, half the ascent
+  // is used.
+  x_height: Length? = none,
+}
+
+// Where a run goes. Its parent is the box that it's directly inside, or else the paragraph's font
+// on the line's baseline.
+pub type Align =
+  // On its parent's baseline.
+  | baseline
+  // This far above its parent's baseline, or below it if the number is negative.
+  | raise(Shift)
+  // Raised by a third of its parent's height.
+  | superscript
+  // Lowered by a fifth of its parent's height.
+  | subscript
+  // Centered on its parent's lowercase letters.
+  | middle
+  // With its top at its parent's top.
+  | text_top
+  // With its bottom at its parent's bottom.
+  | text_bottom
 
 pub type Content = leaf(Length) | box(List<Run>)
 
@@ -17,17 +42,18 @@ pub data Run {
   id: Int,
   metrics: Metrics,
   content: Content,
+  align: Align = :baseline,
 }
 
 // Makes a run with nothing inside it, such as a piece of text or an icon.
-pub fn Run.leaf(id: Int, metrics: Metrics, width: Length) -> Run {
-  Run { id, metrics, content: :leaf(width) }
+pub fn Run.leaf(id: Int, metrics: Metrics, width: Length, align: Align = :baseline) -> Run {
+  Run { id, metrics, content: :leaf(width), align }
 }
 
 // Makes an inline box, such as a link, which is as wide as the runs inside it. `metrics` are those
 // of the box's own font, and the runs inside may reach beyond them.
-pub fn Run.box(id: Int, metrics: Metrics, take runs: List<Run>) -> Run {
-  Run { id, metrics, content: :box(runs) }
+pub fn Run.box(id: Int, metrics: Metrics, take runs: List<Run>, align: Align = :baseline) -> Run {
+  Run { id, metrics, content: :box(runs), align }
 }
 
 // The runs are set side by side, from `left` toward the right.

@@ -1,9 +1,11 @@
-import baselines { Line, Metrics, PlacedLine, Rect, Run, lay_out }
+import baselines { Align, Line, Metrics, PlacedLine, Rect, Run, lay_out }
 
 // The paragraph's font in most tests. It's 15 tall.
 pub const body = Metrics { ascent: 12, descent: 3 }
 
-pub fn text(ascent: Int, descent: Int) -> Run { Run.leaf(0, Metrics { ascent, descent }, 10) }
+pub fn text(ascent: Int, descent: Int, align: Align = :baseline) -> Run {
+  Run.leaf(0, Metrics { ascent, descent }, 10, align)
+}
 
 pub fn one_line(take runs: List<Run>) -> PlacedLine { lay_out([Line { runs }], body).lines[0] }
 

@@ -1,0 +1,50 @@
+import baselines { Metrics, Run }
+import ./helpers { body, levels, one_line, text }
+
+const large = Metrics { ascent: 48, descent: 12, x_height: 30 }
+
+// Returns how far each run's baseline is above the line's.
+fn rises(take runs: List<Run>) -> List<Int> {
+  line = one_line(runs)
+  line.runs.map(run => line.baseline - run.baseline)
+}
+
+test "a shifted run enlarges its line only on the side where it sticks out" {
+  expect levels(one_line([text(8, 2, :raise(4))])) == (0, 12, 15)
+  expect levels(one_line([text(8, 2, :raise(5))])) == (0, 13, 16)
+  expect levels(one_line([text(8, 2, :raise(-5))])) == (0, 12, 19)
+}
+
+test "superscripts and subscripts move by a share of their parent's height" {
+  scripts: List<Run> = [text(6, 2, :superscript), text(6, 2, :subscript)]
+  expect rises(scripts) == [5, -3]
+  expect rises([Run.box(1, large, scripts)]) == [0, 20, -12]
+}
+
+test "shifts add up through nested boxes" {
+  exponent = Run.box(1, large, [text(6, 2), text(4, 1, :superscript)], :superscript)
+  expect rises([exponent, text(12, 3)]) == [5, 5, 25, 0]
+}
+
+test "shifts that cancel out come back to exactly the same baseline" {
+  expect rises([Run.box(1, body, [text(6, 2, :raise(-7))], :raise(7))]) == [7, 0]
+}
+
+test "a middle run is centered on its parent's lowercase letters" {
+  expect rises([Run.box(1, large, [text(10, 0, :middle), text(0, 10, :middle)])]) == [0, 10, 20]
+
+  // The body font has no x-height, so half of its ascent is used.
+  expect rises([text(10, 0, :middle)]) == [-2]
+}
+
+test "a middle run that can't be centered exactly is half a unit low" {
+  expect rises([text(9, 0, :middle), text(3, 0, :middle)]) == [-2, 1]
+}
+
+test "text_top and text_bottom follow the parent, and not the line" {
+  inside: List<Run> = [text(5, 1, :text_top), text(5, 1, :text_bottom)]
+  line = one_line([text(90, 90), Run.box(1, large, inside, :raise(3))])
+  expect line.runs[2].bounds.top == line.runs[1].bounds.top
+  expect line.runs[3].bounds.bottom == line.runs[1].bounds.bottom
+  expect rises(inside) == [7, -2]
+}
