@@ -5,7 +5,7 @@
 
 pub module
 
-part input, flatten, line
+part input, flatten, groups, line
 
 pub data Options {
   // Where the paragraph starts, such as the bottom of the one before it.

@@ -34,6 +34,10 @@ pub type Align =
   | text_top
   // With its bottom at its parent's bottom.
   | text_bottom
+  // At the line's top, together with the runs inside it, however deeply it's nested.
+  | top
+  // The same, at the line's bottom.
+  | bottom
 
 pub type Content = leaf(Length) | box(List<Run>)
 

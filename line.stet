@@ -19,44 +19,22 @@ pub data PlacedRun {
 // contents.
 pub data PlacedLine { bounds: Rect, baseline: Int, runs: List<PlacedRun> }
 
-// How far something extends above and below a baseline.
-data Reach { above: Int, below: Int }
-
 fn place_line(line: Line, font: Metrics, top: Int) -> PlacedLine {
   Row { items, right } = flatten(line)
-  var reach = Reach { above: font.ascent, below: font.descent }
-  var rises = List<Int>()
-  for item in items {
-    rise = match item.parent {
-      some(at) => rises[at] + rise_from_parent(item.align, item.metrics, items[at].metrics)
-      none => rise_from_parent(item.align, item.metrics, font)
-    }
+  var grouping = group_items(items, font)
+  top_height = grouping.tallest(:top)
+  bottom_height = grouping.tallest(:bottom)
+  bounds = Rect { left: line.left, top, right, bottom: top + max(top_height, bottom_height) }
 
-    reach.above = max(reach.above, item.metrics.ascent + rise)
-    reach.below = max(reach.below, item.metrics.descent - rise)
-    rises.push(rise)
-  }
+  // If a tied run makes the line taller, the line's own baseline stays by the same edge.
+  if bottom_height > top_height { grouping.groups[0].edge = :bottom }
 
-  baseline = top + reach.above
-  PlacedLine {
-    bounds: Rect { left: line.left, top, right, bottom: baseline + reach.below },
-    baseline,
-    runs: List.filled_by(items.size, at => items[at].placed_on(baseline - rises[at])),
-  }
-}
+  runs = List.filled_by(items.size, at => {
+    spot = grouping.spots[at]
+    items[at].placed_on(grouping.groups[spot.group].baseline_in(bounds) - spot.rise)
+  })
 
-// Returns how far a run's baseline is above its parent's.
-fn rise_from_parent(align: Align, own: Metrics, parent: Metrics) -> Int {
-  match align {
-    :baseline => 0
-    :raise(shift) => shift
-    :superscript => (parent.ascent + parent.descent) / 3
-    :subscript => -((parent.ascent + parent.descent) / 5)
-    :middle =>
-      ((parent.x_height else { parent.ascent / 2 }) + own.descent - own.ascent).floor_div(2)
-    :text_top => parent.ascent - own.ascent
-    :text_bottom => own.descent - parent.descent
-  }
+  PlacedLine { bounds, baseline: grouping.groups[0].baseline_in(bounds), runs }
 }
 
 fn Item.placed_on(self, baseline: Int) -> PlacedRun {

@@ -1,0 +1,81 @@
+// Resolves each run's alignment, before the line's height is known.
+//
+// A group is a set of runs that move as one. The first holds the paragraph's font and all that's
+// aligned to it, directly or through boxes. Each `:top` or `:bottom` run starts another.
+
+part of baselines
+
+type Edge = top | bottom
+
+// `above` and `below` are how far the group's runs reach from the baseline of its first member.
+data Group { edge: Edge, above: Int, below: Int }
+
+// The index of an item's group, and how far the item's baseline is above that group's.
+data Spot { group: Size, rise: Int }
+
+// There is a spot for each item.
+data Grouping { groups: List<Group>, spots: List<Spot> }
+
+type Attachment = to_edge(Edge) | above_parent(Int)
+
+fn attachment(align: Align, own: Metrics, parent: Metrics) -> Attachment {
+  match align {
+    :baseline => :above_parent(0)
+    :raise(shift) => :above_parent(shift)
+    :superscript => :above_parent((parent.ascent + parent.descent) / 3)
+    :subscript => :above_parent(-((parent.ascent + parent.descent) / 5))
+    :middle => {
+      x_height = parent.x_height else { parent.ascent / 2 }
+      :above_parent((x_height + own.descent - own.ascent).floor_div(2))
+    }
+    :text_top => :above_parent(parent.ascent - own.ascent)
+    :text_bottom => :above_parent(own.descent - parent.descent)
+    :top => :to_edge(:top)
+    :bottom => :to_edge(:bottom)
+  }
+}
+
+fn group_items(items: [Item], font: Metrics) -> Grouping {
+  var groups: List<Group> = [Group { edge: :top, above: font.ascent, below: font.descent }]
+  var spots = List<Spot>()
+  for item in items {
+    own = item.metrics
+    (parent, parent_spot) = match item.parent {
+      some(box) => (items[box].metrics, spots[box])
+      none => (font, Spot { group: 0, rise: 0 })
+    }
+
+    match attachment(item.align, own, parent) {
+      :to_edge(edge) => {
+        spots.push(Spot { group: groups.size, rise: 0 })
+        groups.push(Group { edge, above: own.ascent, below: own.descent })
+      }
+      :above_parent(shift) => {
+        rise = parent_spot.rise + shift
+        spots.push(Spot { group: parent_spot.group, rise })
+        edit group = groups[parent_spot.group]
+        group.above = max(group.above, own.ascent + rise)
+        group.below = max(group.below, own.descent - rise)
+      }
+    }
+  }
+
+  Grouping { groups, spots }
+}
+
+// Returns the height of the tallest group at an edge, or 0 if there are none.
+fn Grouping.tallest(self, edge: Edge) -> Int {
+  var height = 0
+  for group in @groups {
+    if group.edge == edge { height = max(height, group.above + group.below) }
+  }
+
+  height
+}
+
+fn Group.baseline_in(self, line: Rect) -> Int {
+  match @edge {
+    :top => line.top + @above
+    :bottom => line.bottom - @below
+  }
+}
