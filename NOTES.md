@@ -18,3 +18,4 @@
 ## Other rules
 - A third, a fifth or a half of a parent's size is rounded down to a whole unit. A `:middle` run that can't be centered exactly is half a unit low.
 - An empty box still needs room for its own height.
+- Only a line's own baseline snaps to the grid. Shifted and tied runs keep their places within the line.

@@ -10,8 +10,10 @@ part input, flatten, groups, line
 pub data Options {
   // Where the paragraph starts, such as the bottom of the one before it.
   top: Coordinate = 0,
-  // The space between one line and the next.
+  // The space between one line and the next. A grid may add to it.
   gap: Length = 0,
+  // Each line moves down until its baseline is on this grid.
+  grid: Grid? = none,
 }
 
 // A paragraph that has been laid out. It has one line for each that was passed in.
@@ -22,7 +24,7 @@ pub type Layout { pub readonly lines: List<PlacedLine> }
 pub fn lay_out(lines: [Line], font: Metrics, options: Options = Options {}) -> Layout {
   var placed = List<PlacedLine>(), free_from: Int = options.top
   for line in lines {
-    next = place_line(line, font, free_from)
+    next = place_line(line, font, free_from, options.grid)
     free_from = next.bounds.bottom + options.gap
     placed.push(next)
   }

@@ -73,9 +73,10 @@ fn Grouping.tallest(self, edge: Edge) -> Int {
   height
 }
 
-fn Group.baseline_in(self, line: Rect) -> Int {
+// Returns how far the group's baseline is below the top of a line of this height.
+fn Group.depth(self, height: Int) -> Int {
   match @edge {
-    :top => line.top + @above
-    :bottom => line.bottom - @below
+    :top => @above
+    :bottom => height - @below
   }
 }

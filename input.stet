@@ -5,8 +5,9 @@ part of baselines
 // These ranges leave so much of an Int unused that it would take hundreds of millions of the
 // largest runs to overflow a position.
 pub type Length = Int where 0 <= it <= 1 << 32
+pub type Step = Int where 1 <= it <= 1 << 32
 pub type Shift = Int where -(1 << 32) <= it <= 1 << 32
-pub type Coordinate = Int where -(1 << 62) <= it <= 1 << 62
+pub type Coordinate = Int where -(1 << 60) <= it <= 1 << 60
 
 // How far a run reaches above and below its baseline.
 pub data Metrics {
@@ -62,3 +63,6 @@ pub fn Run.box(id: Int, metrics: Metrics, take runs: List<Run>, align: Align = :
 
 // The runs are set side by side, from `left` toward the right.
 pub data Line { runs: List<Run>, left: Coordinate = 0 }
+
+// Horizontal rules, `step` apart, one of which is at `origin`. They go on in both directions.
+pub data Grid { step: Step, origin: Coordinate = 0 }

@@ -19,22 +19,32 @@ pub data PlacedRun {
 // contents.
 pub data PlacedLine { bounds: Rect, baseline: Int, runs: List<PlacedRun> }
 
-fn place_line(line: Line, font: Metrics, top: Int) -> PlacedLine {
+// The line's top is at `free_from`, or as little below it as the grid allows.
+fn place_line(line: Line, font: Metrics, free_from: Int, grid: Grid?) -> PlacedLine {
   Row { items, right } = flatten(line)
   var grouping = group_items(items, font)
   top_height = grouping.tallest(:top)
   bottom_height = grouping.tallest(:bottom)
-  bounds = Rect { left: line.left, top, right, bottom: top + max(top_height, bottom_height) }
+  height = max(top_height, bottom_height)
 
   // If a tied run makes the line taller, the line's own baseline stays by the same edge.
   if bottom_height > top_height { grouping.groups[0].edge = :bottom }
 
+  depth = grouping.groups[0].depth(height)
+  baseline = snap_down(free_from + depth, grid)
+  top = baseline - depth
   runs = List.filled_by(items.size, at => {
     spot = grouping.spots[at]
-    items[at].placed_on(grouping.groups[spot.group].baseline_in(bounds) - spot.rise)
+    items[at].placed_on(top + grouping.groups[spot.group].depth(height) - spot.rise)
   })
 
-  PlacedLine { bounds, baseline: grouping.groups[0].baseline_in(bounds), runs }
+  PlacedLine { bounds: Rect { left: line.left, top, right, bottom: top + height }, baseline, runs }
+}
+
+// Returns the first position at or below y that a baseline may have.
+fn snap_down(y: Int, grid: Grid?) -> Int {
+  Grid { step, origin } = grid else return y
+  y + (origin - y).floor_mod(step)
 }
 
 fn Item.placed_on(self, baseline: Int) -> PlacedRun {
