@@ -1,0 +1,154 @@
+// Compares the package with a slow, recursive model that's written from the rules, and calls none
+// of its code.
+
+import baselines { Align, Grid, Line, Metrics, Options, PlacedLine, PlacedRun, Run, lay_out }
+import ./helpers { rect }
+
+fn width_of(run: Run) -> Int {
+  match run.content {
+    :leaf(width) => width
+    :box(runs) => runs.sum(width_of)
+  }
+}
+
+fn runs_in(run: Run) -> [Run] {
+  if run.content is :box(runs) { runs } else { [] }
+}
+
+fn is_tied(run: Run) -> Bool { run.align is :top | :bottom }
+
+// Returns the baseline of a run that isn't tied, if its parent's is at y.
+fn baseline_of(run: Run, parent: Metrics, y: Int) -> Int {
+  Metrics { ascent, descent, .. } = run.metrics
+  match run.align {
+    :baseline => y
+    :raise(shift) => y - shift
+    :superscript => y - (parent.ascent + parent.descent) / 3
+    :subscript => y + (parent.ascent + parent.descent) / 5
+    :middle => {
+      twice_center = 2 * y - (parent.x_height else { parent.ascent / 2 })
+      (twice_center - ascent - descent).ceil_div(2) + ascent
+    }
+    :text_top => y - parent.ascent + ascent
+    :text_bottom => y + parent.descent - descent
+    :top | :bottom => panic("a tied run doesn't follow its parent")
+  }
+}
+
+// Returns the top and bottom of a box whose baseline is at y, together with all that moves with it.
+fn extent(box: Metrics, runs: [Run], y: Int) -> (Int, Int) {
+  var top = y - box.ascent, bottom = y + box.descent
+  for run in runs {
+    if is_tied(run) { continue }
+    (high, low) = extent(run.metrics, runs_in(run), baseline_of(run, box, y))
+    top = min(top, high)
+    bottom = max(bottom, low)
+  }
+
+  (top, bottom)
+}
+
+fn tallest_tied(runs: [Run], edge: Align) -> Int {
+  var height = 0
+  for run in runs {
+    (top, bottom) = extent(run.metrics, runs_in(run), 0)
+    if run.align == edge { height = max(height, bottom - top) }
+    height = max(height, tallest_tied(runs_in(run), edge))
+  }
+
+  height
+}
+
+data Parent { index: Size?, metrics: Metrics, left: Int, baseline: Int }
+
+fn add_runs(edit line: PlacedLine, runs: [Run], parent: Parent) {
+  for at, run in runs {
+    (high, low) = extent(run.metrics, runs_in(run), 0)
+    baseline = match run.align {
+      :top => line.bounds.top - high
+      :bottom => line.bounds.bottom - low
+      else => baseline_of(run, parent.metrics, parent.baseline)
+    }
+
+    left = parent.left + runs[..at].sum(width_of)
+    bounds = rect(
+      left,
+      baseline - run.metrics.ascent,
+      left + width_of(run),
+      baseline + run.metrics.descent,
+    )
+    index = line.runs.size
+    line.runs.push(PlacedRun { id: run.id, parent: parent.index, bounds, baseline })
+    add_runs(edit line, runs_in(run), Parent { index, metrics: run.metrics, left, baseline })
+  }
+}
+
+fn model_line(line: Line, font: Metrics, free_from: Int, grid: Grid?) -> PlacedLine {
+  (high, low) = extent(font, line.runs, 0)
+  var above = -high, below = low
+  top_height = tallest_tied(line.runs, :top)
+  bottom_height = tallest_tied(line.runs, :bottom)
+  if bottom_height > max(top_height, above + below) { above = bottom_height - below }
+  if top_height > above + below { below = top_height - above }
+
+  var baseline = free_from + above
+  if grid is some(rules) {
+    baseline = rules.origin + (baseline - rules.origin).ceil_div(rules.step) * rules.step
+  }
+
+  bounds = rect(line.left, baseline - above, line.left + line.runs.sum(width_of), baseline + below)
+  var placed = PlacedLine { bounds, baseline, runs: [] }
+  add_runs(edit placed, line.runs, Parent { index: none, metrics: font, left: line.left, baseline })
+  placed
+}
+
+fn expect_model(lines: [Line], font: Metrics, options: Options) {
+  layout = lay_out(lines, font, options)
+  expect layout.lines.size == lines.size
+
+  var free_from: Int = options.top
+  for at, line in lines {
+    expected = model_line(line, font, free_from, options.grid)
+    expect layout.lines[at] == expected
+    free_from = expected.bounds.bottom + options.gap
+  }
+}
+
+test "any paragraph matches the model" (lines: List<Line>, font: Metrics, options: Options) {
+  expect_model(lines, font, options)
+}
+
+const aligns: List<Align> = [
+  :baseline,
+  :raise(2),
+  :raise(-3),
+  :superscript,
+  :subscript,
+  :middle,
+  :text_top,
+  :text_bottom,
+  :top,
+  :bottom,
+]
+
+// These are close in size, so that heights often tie or differ by one.
+const sizes: List<Metrics> = [
+  Metrics { ascent: 1, descent: 1 },
+  Metrics { ascent: 4, descent: 1, x_height: 3 },
+  Metrics { ascent: 2, descent: 4 },
+]
+
+test "every small line of three runs matches the model" {
+  leaves = aligns.flat_map(align => sizes.map(size => Run.leaf(0, size, 1, align)))
+  for a in leaves {
+    for b in leaves {
+      for c in leaves {
+        nested = Line { runs: [holding(a, [holding(b, [c])])] }
+        lines = [Line { runs: [a, b, c] }, Line { runs: [holding(a, [b]), c] }, nested]
+        expect_model(lines, sizes[1], Options {})
+      }
+    }
+  }
+}
+
+fn holding(run: Run, take runs: List<Run>) -> Run { Run.box(run.id, run.metrics, runs, run.align) }
