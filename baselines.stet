@@ -5,7 +5,7 @@
 
 pub module
 
-part input, flatten, groups, line
+part input, flatten, groups, line, pieces
 
 pub data Options {
   // Where the paragraph starts, such as the bottom of the one before it.

@@ -43,7 +43,8 @@ pub type Align =
 pub type Content = leaf(Length) | box(List<Run>)
 
 pub data Run {
-  // The caller's own number for the run, which is handed back with its position.
+  // The caller's own number for the run, which is handed back with its position. The parts of a run
+  // that crosses lines share one, and different runs should have different ones.
   id: Int,
   metrics: Metrics,
   content: Content,
