@@ -19,3 +19,5 @@
 - A third, a fifth or a half of a parent's size is rounded down to a whole unit. A `:middle` run that can't be centered exactly is half a unit low.
 - An empty box still needs room for its own height.
 - Only a line's own baseline snaps to the grid. Shifted and tied runs keep their places within the line.
+- A selection gives a rectangle with no width for a line in which nothing is selected, such as an empty one.
+- For selecting and pointing, a gap between lines belongs to the line above it.

@@ -5,7 +5,7 @@
 
 pub module
 
-part input, flatten, groups, line, pieces
+part input, flatten, groups, line, pieces, selection
 
 pub data Options {
   // Where the paragraph starts, such as the bottom of the one before it.

@@ -1,0 +1,50 @@
+import baselines { Caret, Layout, Line, NoSuchLine, Options, Run, lay_out }
+import ./helpers { body, rect, text }
+
+// The lines span 0 to 15, 19 to 52, 56 to 71 and 75 to 90. The third is empty.
+fn paragraph() -> Layout {
+  lines = [
+    Line { runs: [Run.leaf(1, body, 80)], left: 20 },
+    Line { runs: [Run.leaf(2, body, 50), text(30, 0)] },
+    Line { runs: [] },
+    Line { runs: [Run.leaf(3, body, 40)] },
+  ]
+
+  lay_out(lines, body, Options { gap: 4 })
+}
+
+fn caret(line: Int, x: Int) -> Caret { Caret { line, x } }
+
+test "a selection within a line has the line's whole height" {
+  expect paragraph().selection(caret(1, 30), caret(1, 5)) == [rect(5, 19, 30, 52)]
+}
+
+test "a selection across lines fills the gaps between them, in either direction" {
+  expected = [rect(70, 0, 100, 19), rect(0, 19, 60, 56), rect(0, 56, 0, 75), rect(0, 75, 10, 90)]
+  expect paragraph().selection(caret(0, 70), caret(3, 10)) == expected
+  expect paragraph().selection(caret(3, 10), caret(0, 70)) == expected
+}
+
+test "a selection stops at the ends of a line" {
+  everything = paragraph().selection(caret(0, Int.min_value()), caret(0, Int.max_value()))
+  expect everything == [rect(20, 0, 100, 15)]
+  expect paragraph().selection(caret(0, 500), caret(1, -500))
+    == [rect(100, 0, 100, 19), rect(0, 19, 0, 52)]
+}
+
+test "equal carets give a cursor" {
+  expect paragraph().selection(caret(3, 7), caret(3, 7)) == [rect(7, 75, 7, 90)]
+}
+
+test "a caret in a line that doesn't exist is refused" {
+  expect paragraph().selection(caret(4, 0), caret(0, 0)) fails NoSuchLine { line: 4 }
+  expect lay_out([], body).selection(caret(0, 0), caret(0, 0)) fails NoSuchLine { line: 0 }
+  expect "{NoSuchLine { line: 4 }}" == "the layout has no line at index 4"
+}
+
+test "every y belongs to a line, unless there are none" {
+  layout = paragraph()
+  expect [-99, 0, 15, 18, 19, 55, 56, 75, 999].map(y => layout.line_at(y))
+    == [0, 0, 0, 0, 1, 1, 2, 3, 3]
+  expect lay_out([], body).line_at(0) is none
+}
