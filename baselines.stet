@@ -5,7 +5,7 @@
 
 pub module
 
-part input, flatten, groups, line, pieces, selection
+part input, flatten, groups, line, pieces, selection, rules
 
 pub data Options {
   // Where the paragraph starts, such as the bottom of the one before it.
@@ -18,12 +18,22 @@ pub data Options {
 
 // A paragraph that has been laid out. It has one line for each that was passed in.
 pub type Layout { pub readonly lines: List<PlacedLine> }
+  claim every line in @lines { holds_its_runs(line) }
+  claim never_overlap(@lines)
 
 // Works out how tall each line is, and where each run goes. `font` is the paragraph's own font.
 // Every line has room for it, even an empty one.
 pub fn lay_out(lines: [Line], font: Metrics, options: Options = Options {}) -> Layout {
+  claim result.lines.size == lines.size
+  claim is_stacked(result.lines, options)
+
   var placed = List<PlacedLine>(), free_from: Int = options.top
-  for line in lines {
+  for at, line in lines {
+    invariant placed.size == at and is_stacked(placed, options) and never_overlap(placed)
+    invariant free_from
+      == if at == 0 { options.top } else { placed[at - 1].bounds.bottom + options.gap }
+    invariant every done in placed { holds_its_runs(done) and done.bounds.bottom <= free_from }
+
     next = place_line(line, font, free_from, options.grid)
     free_from = next.bounds.bottom + options.gap
     placed.push(next)

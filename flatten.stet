@@ -13,9 +13,14 @@ data Level { box: Size?, rest: [Run] }
 
 // This keeps a stack of its own in place of recursing, so that boxes can nest to any depth.
 fn flatten(line: Line) -> Row {
+  claim line.left <= result.right
+  claim every item in result.items { line.left <= item.left <= item.right <= result.right }
+
   var items = List<Item>(), x: Int = line.left
   var levels: List<Level> = [Level { box: none, rest: line.runs }]
   while levels.pop() is some(level) {
+    invariant line.left <= x and every item in items { line.left <= item.left <= item.right <= x }
+
     if level.rest.is_empty() {
       if level.box is some(box) { items[box].right = x }
       continue

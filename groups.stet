@@ -36,9 +36,14 @@ fn attachment(align: Align, own: Metrics, parent: Metrics) -> Attachment {
 }
 
 fn group_items(items: [Item], font: Metrics) -> Grouping {
+  claim result.spots.size == items.size
+  claim covers(result.groups, result.spots, items, font)
+
   var groups: List<Group> = [Group { edge: :top, above: font.ascent, below: font.descent }]
   var spots = List<Spot>()
-  for item in items {
+  for at, item in items {
+    invariant spots.size == at and covers(groups, spots, items, font)
+
     own = item.metrics
     (parent, parent_spot) = match item.parent {
       some(box) => (items[box].metrics, spots[box])
@@ -63,8 +68,25 @@ fn group_items(items: [Item], font: Metrics) -> Grouping {
   Grouping { groups, spots }
 }
 
+// Whether each group reaches at least as far as its members do.
+spec fn covers(groups: [Group], spots: [Spot], items: [Item], font: Metrics) -> Bool {
+  groups.size > 0
+    and spots.size <= items.size
+    and groups[0].above >= font.ascent
+    and groups[0].below >= font.descent
+    and every at, spot in spots {
+      spot.group < groups.size
+        and groups[spot.group].above >= items[at].metrics.ascent + spot.rise
+        and groups[spot.group].below >= items[at].metrics.descent - spot.rise
+    }
+}
+
 // Returns the height of the tallest group at an edge, or 0 if there are none.
 fn Grouping.tallest(self, edge: Edge) -> Int {
+  claim every group in @groups {
+    if group.edge == edge { group.above + group.below <= result }
+  }
+
   var height = 0
   for group in @groups {
     if group.edge == edge { height = max(height, group.above + group.below) }

@@ -21,6 +21,9 @@ pub data PlacedLine { bounds: Rect, baseline: Int, runs: List<PlacedRun> }
 
 // The line's top is at `free_from`, or as little below it as the grid allows.
 fn place_line(line: Line, font: Metrics, free_from: Int, grid: Grid?) -> PlacedLine {
+  claim holds_its_runs(result)
+  claim is_first_fit(result, free_from, grid)
+
   Row { items, right } = flatten(line)
   var grouping = group_items(items, font)
   top_height = grouping.tallest(:top)
@@ -43,6 +46,12 @@ fn place_line(line: Line, font: Metrics, free_from: Int, grid: Grid?) -> PlacedL
 
 // Returns the first position at or below y that a baseline may have.
 fn snap_down(y: Int, grid: Grid?) -> Int {
+  claim if grid is some(rules) {
+    (result - rules.origin) % rules.step == 0 and y <= result < y + rules.step
+  } else {
+    result == y
+  }
+
   Grid { step, origin } = grid else return y
   y + (origin - y).floor_mod(step)
 }
