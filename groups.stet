@@ -38,11 +38,13 @@ fn attachment(align: Align, own: Metrics, parent: Metrics) -> Attachment {
 fn group_items(items: [Item], font: Metrics) -> Grouping {
   claim result.spots.size == items.size
   claim covers(result.groups, result.spots, items, font)
+  claim every at in 0..items.size { is_attached(result.spots, items, font, at) }
 
   var groups: List<Group> = [Group { edge: :top, above: font.ascent, below: font.descent }]
   var spots = List<Spot>()
   for at, item in items {
     invariant spots.size == at and covers(groups, spots, items, font)
+    invariant every done in 0..at { is_attached(spots, items, font, done) }
 
     own = item.metrics
     (parent, parent_spot) = match item.parent {
@@ -79,6 +81,27 @@ spec fn covers(groups: [Group], spots: [Spot], items: [Item], font: Metrics) -> 
         and groups[spot.group].above >= items[at].metrics.ascent + spot.rise
         and groups[spot.group].below >= items[at].metrics.descent - spot.rise
     }
+}
+
+// Whether an item that follows its parent is in its parent's group, at the right distance from it.
+spec fn is_attached(spots: [Spot], items: [Item], font: Metrics, at: Int) -> Bool {
+  item = items[at]
+  match item.parent {
+    some(box) => box < at
+      and is_shifted(
+        spots[at],
+        spots[box],
+        attachment(item.align, item.metrics, items[box].metrics),
+      )
+    none =>
+      is_shifted(spots[at], Spot { group: 0, rise: 0 }, attachment(item.align, item.metrics, font))
+  }
+}
+
+spec fn is_shifted(spot: Spot, parent: Spot, how: Attachment) -> Bool {
+  if how is :above_parent(shift) {
+    spot.group == parent.group and spot.rise == parent.rise + shift
+  }
 }
 
 // Returns the height of the tallest group at an edge, or 0 if there are none.

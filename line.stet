@@ -23,6 +23,7 @@ pub data PlacedLine { bounds: Rect, baseline: Int, runs: List<PlacedRun> }
 fn place_line(line: Line, font: Metrics, free_from: Int, grid: Grid?) -> PlacedLine {
   claim holds_its_runs(result)
   claim is_first_fit(result, free_from, grid)
+  claim is_aligned(result, flatten(line).items, font)
 
   Row { items, right } = flatten(line)
   var grouping = group_items(items, font)

@@ -39,3 +39,39 @@ spec fn is_stacked(lines: [PlacedLine], options: Options) -> Bool {
     )
   }
 }
+
+// Whether a run is where its rule puts it, relative to a parent whose baseline is at y.
+spec fn follows_parent(align: Align, run: PlacedRun, parent: Metrics, y: Int) -> Bool {
+  match align {
+    :baseline => run.baseline == y
+    :raise(shift) => run.baseline == y - shift
+    :superscript => run.baseline == y - (parent.ascent + parent.descent) / 3
+    :subscript => run.baseline == y + (parent.ascent + parent.descent) / 5
+    :middle => {
+      twice_center = 2 * y - (parent.x_height else { parent.ascent / 2 })
+      0 <= run.bounds.top + run.bounds.bottom - twice_center <= 1
+    }
+    :text_top => run.bounds.top == y - parent.ascent
+    :text_bottom => run.bounds.bottom == y + parent.descent
+    :top | :bottom => true
+  }
+}
+
+spec fn has_shape_of(run: PlacedRun, item: Item) -> Bool {
+  run.id == item.id
+    and run.parent == item.parent
+    and run.bounds.left == item.left
+    and run.bounds.right == item.right
+    and run.bounds.top == run.baseline - item.metrics.ascent
+    and run.bounds.bottom == run.baseline + item.metrics.descent
+}
+
+spec fn is_aligned(line: PlacedLine, items: [Item], font: Metrics) -> Bool {
+  line.runs.size == items.size and every at, item in items {
+    has_shape_of(line.runs[at], item) and match item.parent {
+      some(box) => box < at
+        and follows_parent(item.align, line.runs[at], items[box].metrics, line.runs[box].baseline)
+      none => follows_parent(item.align, line.runs[at], font, line.baseline)
+    }
+  }
+}
