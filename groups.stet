@@ -39,12 +39,25 @@ fn group_items(items: [Item], font: Metrics) -> Grouping {
   claim result.spots.size == items.size
   claim covers(result.groups, result.spots, items, font)
   claim every at in 0..items.size { is_attached(result.spots, items, font, at) }
+  claim result.groups.size == items.count(is_tied) + 1
+  claim is_numbered(result.groups, result.spots, items)
+  claim every index, group in result.groups {
+    reaches_above(result.spots, items, font, index, group.above)
+  }
+
+  claim every index, group in result.groups {
+    reaches_below(result.spots, items, font, index, group.below)
+  }
 
   var groups: List<Group> = [Group { edge: :top, above: font.ascent, below: font.descent }]
   var spots = List<Spot>()
   for at, item in items {
     invariant spots.size == at and covers(groups, spots, items, font)
     invariant every done in 0..at { is_attached(spots, items, font, done) }
+    invariant groups.size == items[..at].count(is_tied) + 1
+    invariant is_numbered(groups, spots, items)
+    invariant every index, group in groups { reaches_above(spots, items, font, index, group.above) }
+    invariant every index, group in groups { reaches_below(spots, items, font, index, group.below) }
 
     own = item.metrics
     (parent, parent_spot) = match item.parent {
@@ -104,8 +117,33 @@ spec fn is_shifted(spot: Spot, parent: Spot, how: Attachment) -> Bool {
   }
 }
 
+// Whether each item is in the group that the rules give it, and a tied item's group is at its edge.
+spec fn is_numbered(groups: [Group], spots: [Spot], items: [Item]) -> Bool {
+  spots.size <= items.size and every at, spot in spots {
+    spot.group == group_of(items, at)
+      and spot.group < groups.size
+      and (if items[at].align is :top { spot.group > 0 and groups[spot.group].edge is :top })
+      and (if items[at].align is :bottom { spot.group > 0 and groups[spot.group].edge is :bottom })
+  }
+}
+
+// Whether some member of a group reaches exactly this far.
+spec fn reaches_above(spots: [Spot], items: [Item], font: Metrics, group: Int, above: Int) -> Bool {
+  (group == 0 and above == font.ascent) or any at, spot in spots {
+    spot.group == group and above == items[at].metrics.ascent + spot.rise
+  }
+}
+
+spec fn reaches_below(spots: [Spot], items: [Item], font: Metrics, group: Int, below: Int) -> Bool {
+  (group == 0 and below == font.descent) or any at, spot in spots {
+    spot.group == group and below == items[at].metrics.descent - spot.rise
+  }
+}
+
 // Returns the height of the tallest group at an edge, or 0 if there are none.
 fn Grouping.tallest(self, edge: Edge) -> Int {
+  claim result == 0
+    or any group in @groups { group.edge == edge and group.above + group.below == result }
   claim every group in @groups {
     if group.edge == edge { group.above + group.below <= result }
   }

@@ -24,6 +24,8 @@ fn place_line(line: Line, font: Metrics, free_from: Int, grid: Grid?) -> PlacedL
   claim holds_its_runs(result)
   claim is_first_fit(result, free_from, grid)
   claim is_aligned(result, flatten(line).items, font)
+  claim keeps_its_ties(result, flatten(line).items, font)
+  claim is_tight(result, flatten(line).items, font)
 
   Row { items, right } = flatten(line)
   var grouping = group_items(items, font)

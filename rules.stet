@@ -75,3 +75,45 @@ spec fn is_aligned(line: PlacedLine, items: [Item], font: Metrics) -> Bool {
     }
   }
 }
+
+spec fn is_tied(item: Item) -> Bool { item.align is :top | :bottom }
+
+// Returns n for the nth tied item and all that moves with it, and 0 for the rest of the line.
+spec fn group_of(items: [Item], at: Int) -> Int {
+  decreases max(at, 0)
+
+  item = items.get(at) else return 0
+  if is_tied(item) { return items[..at].count(is_tied) + 1 }
+  if item.parent is some(box) and box < at { group_of(items, box) } else { 0 }
+}
+
+// Whether something in a group is right at the line's top. The paragraph's font is in group 0.
+spec fn touches_top(line: PlacedLine, items: [Item], font: Metrics, group: Int) -> Bool {
+  (group == 0 and line.baseline - font.ascent == line.bounds.top) or any at, run in line.runs {
+    group_of(items, at) == group and run.bounds.top == line.bounds.top
+  }
+}
+
+spec fn touches_bottom(line: PlacedLine, items: [Item], font: Metrics, group: Int) -> Bool {
+  (group == 0 and line.baseline + font.descent == line.bounds.bottom) or any at, run in line.runs {
+    group_of(items, at) == group and run.bounds.bottom == line.bounds.bottom
+  }
+}
+
+spec fn keeps_its_ties(line: PlacedLine, items: [Item], font: Metrics) -> Bool {
+  every at, item in items {
+    (if item.align is :top { touches_top(line, items, font, group_of(items, at)) })
+      and (if item.align is :bottom { touches_bottom(line, items, font, group_of(items, at)) })
+  }
+}
+
+// Whether the line has room for the font, and one group alone fills it from top to bottom. Since
+// everything fits, the line is then exactly as tall as its tallest group. So it's taller than
+// group 0 only if some tied item is.
+spec fn is_tight(line: PlacedLine, items: [Item], font: Metrics) -> Bool {
+  line.bounds.top <= line.baseline - font.ascent
+    and line.baseline + font.descent <= line.bounds.bottom
+    and any group in 0..=items.count(is_tied) {
+      touches_top(line, items, font, group) and touches_bottom(line, items, font, group)
+    }
+}
