@@ -15,6 +15,24 @@ NoSuchLine is Shown {
 // Each has its line's full height, and all but the last also fill the gap below. A line with
 // nothing selected gets one with no width, so equal carets give the place to draw a cursor.
 pub fn Layout.selection(self, a: Caret, b: Caret) -> List<Rect> fails NoSuchLine {
+  spec first = min(a.line, b.line)
+  spec last = max(a.line, b.line)
+
+  claim fails == (last >= @lines.size)
+  claim if succeeds { result.size == last - first + 1 }
+
+  // No stripe shows between two rectangles, and nothing is painted twice.
+  claim if succeeds {
+    every at in 1..result.size { result[at].top == result[at - 1].bottom }
+  }
+
+  claim if succeeds { result[result.size - 1].bottom == @lines[last].bounds.bottom }
+  claim if succeeds {
+    every at, rect in result {
+      is_highlight(rect, @lines[first + at].bounds, first + at, a, b)
+    }
+  }
+
   (start, end) = if (a.line, a.x) <= (b.line, b.x) { (a, b) } else { (b, a) }
   if end.line >= @lines.size { fail NoSuchLine { line: end.line } }
 
@@ -34,9 +52,31 @@ pub fn Layout.selection(self, a: Caret, b: Caret) -> List<Rect> fails NoSuchLine
   rects
 }
 
+// Whether a rectangle covers a line's height, and just the part of its width that's between the
+// carets.
+spec fn is_highlight(rect: Rect, line: Rect, index: Int, a: Caret, b: Caret) -> Bool {
+  rect.top == line.top
+    and rect.bottom >= line.bottom
+    and line.left <= rect.left <= rect.right <= line.right
+    and every x in line.left..line.right {
+      (rect.left <= x < rect.right) == (is_past(index, x, a) != is_past(index, x, b))
+    }
+}
+
+spec fn is_past(line: Int, x: Int, caret: Caret) -> Bool {
+  line > caret.line or (line == caret.line and x >= caret.x)
+}
+
 // Returns the index of the line that a pointer at y is in, or none if there are no lines. A gap
 // belongs to the line above it, and the first and last lines extend forever.
 pub fn Layout.line_at(self, y: Int) -> Size? {
+  claim (result is none) == @lines.is_empty()
+  claim if result is some(at) {
+    at < @lines.size
+      and (at == 0 or @lines[at].bounds.top <= y)
+      and (at == @lines.size - 1 or y < @lines[at + 1].bounds.top)
+  }
+
   if @lines.is_empty() { return none }
   @lines[1..].partition_point(line => line.bounds.top <= y)
 }
