@@ -21,6 +21,11 @@ pub data Piece {
 // Returns a piece for each placed run, in the order to paint them, with a box before its contents.
 // Runs that share an id are taken to be parts of one run.
 pub fn Layout.pieces(self) -> List<Piece> {
+  claim result.size == @lines.sum(line => line.runs.size)
+  claim every at, piece in result {
+    starts_right(piece, result, at) and ends_right(piece, result, at)
+  }
+
   var pieces = List<Piece>()
   for line_index, line in @lines {
     for run in line.runs { pieces.push(run.as_whole_piece(line_index)) }
@@ -44,8 +49,21 @@ fn PlacedRun.as_whole_piece(self, line: Size) -> Piece {
 }
 
 fn link_parts(edit pieces: [Piece]) {
+  spec parts = old pieces
+
+  claim every at, piece in pieces {
+    is_same_part(piece, parts[at])
+      and starts_right(piece, parts, at)
+      and ends_right(piece, parts, at)
+  }
+
   var widths = Map<Int, Int>()
-  for edit piece in pieces {
+  for at, edit piece in pieces {
+    invariant every i, each in pieces { is_same_part(each, parts[i]) }
+    invariant every i in 0..at { starts_right(pieces[i], parts, i) }
+    invariant every id: Int { widths.has(id) == has_id(parts, id, 0, at) }
+    invariant every id: Int { (widths.get(id) else 0) == width_of(parts[..at], id) }
+
     earlier = widths.get(piece.id)
     piece.is_first = earlier is none
     piece.offset = earlier else 0
@@ -53,8 +71,38 @@ fn link_parts(edit pieces: [Piece]) {
   }
 
   var seen = Set<Int>()
-  for edit piece in reverse pieces {
+  for at, edit piece in reverse pieces {
+    invariant every i, each in pieces {
+      is_same_part(each, parts[i]) and starts_right(each, parts, i)
+    }
+
+    invariant every i in at..pieces.size { ends_right(pieces[i], parts, i) }
+    invariant every id: Int { seen.has(id) == has_id(parts, id, at, parts.size) }
+
     piece.is_last = seen.add(piece.id)
     piece.whole_width = widths[piece.id]
   }
+}
+
+spec fn is_same_part(a: Piece, b: Piece) -> Bool {
+  a.id == b.id and a.line == b.line and a.bounds == b.bounds and a.baseline == b.baseline
+}
+
+spec fn has_id(parts: [Piece], id: Int, start: Int, end: Int) -> Bool {
+  any at, part in parts { start <= at < end and part.id == id }
+}
+
+spec fn width_of(parts: [Piece], id: Int) -> Int {
+  parts.sum(part => if part.id == id { part.bounds.right - part.bounds.left } else { 0 })
+}
+
+spec fn starts_right(piece: Piece, parts: [Piece], at: Int) -> Bool {
+  0 <= at <= parts.size
+    and piece.is_first == not has_id(parts, piece.id, 0, at)
+    and piece.offset == width_of(parts[..at], piece.id)
+}
+
+spec fn ends_right(piece: Piece, parts: [Piece], at: Int) -> Bool {
+  piece.is_last == not has_id(parts, piece.id, at + 1, parts.size)
+    and piece.whole_width == width_of(parts, piece.id)
 }
