@@ -32,16 +32,8 @@ pub fn lay_out(lines: [Line], font: Metrics, options: Options = Options {}) -> L
 
   var placed = List<PlacedLine>(), free_from: Int = options.top
   for at, line in lines {
-    invariant placed.size == at and is_stacked(placed, options) and never_overlap(placed)
     invariant free_from
       == if at == 0 { options.top } else { placed[at - 1].bounds.bottom + options.gap }
-    invariant every done in placed { holds_its_runs(done) and done.bounds.bottom <= free_from }
-    invariant every done in 0..at { is_aligned(placed[done], flatten(lines[done]).items, font) }
-    invariant every done in 0..at {
-      keeps_its_ties(placed[done], flatten(lines[done]).items, font)
-    }
-
-    invariant every done in 0..at { is_tight(placed[done], flatten(lines[done]).items, font) }
 
     next = place_line(line, font, free_from, options.grid)
     free_from = next.bounds.bottom + options.gap

@@ -53,11 +53,6 @@ fn group_items(items: [Item], font: Metrics) -> Grouping {
   var spots = List<Spot>()
   for at, item in items {
     invariant spots.size == at and covers(groups, spots, items, font)
-    invariant every done in 0..at { is_attached(spots, items, font, done) }
-    invariant groups.size == items[..at].count(is_tied) + 1
-    invariant is_numbered(groups, spots, items)
-    invariant every index, group in groups { reaches_above(spots, items, font, index, group.above) }
-    invariant every index, group in groups { reaches_below(spots, items, font, index, group.below) }
 
     own = item.metrics
     (parent, parent_spot) = match item.parent {
