@@ -6,6 +6,7 @@
 pub module
 
 part input, flatten, groups, line, pieces, selection, rules
+part proofs/groups
 
 pub data Options {
   // Where the paragraph starts, such as the bottom of the one before it.
