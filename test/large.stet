@@ -7,7 +7,7 @@ const count = 1_000_000
 const largest = 1 << 32
 const huge = Metrics { ascent: largest, descent: largest }
 
-fn check(name: Str, lines: [Line], expected_height: Int) {
+fn check(name: Str, lines: [Line], expected_height: Int, whole_width: Int) {
   start = Clock.monotonic()
   layout = lay_out(lines, huge, Options { top: 1 << 60, grid: Grid { step: largest } })
   laid_out = Clock.monotonic()
@@ -19,6 +19,8 @@ fn check(name: Str, lines: [Line], expected_height: Int) {
   )
 
   if pieces.size != count { panic("a piece is missing") }
+  if pieces.any(piece => piece.bounds.width() != largest) { panic("a piece's width is wrong") }
+  if pieces.any(piece => piece.whole_width != whole_width) { panic("a run's width is wrong") }
   if selection.sum(rect => rect.height()) != expected_height { panic("the height is wrong") }
   if layout.line_at(Int.max_value()) != last { panic("the last line wasn't found") }
 }
@@ -28,12 +30,12 @@ fn main() {
     count,
     id => Run.leaf(id, huge, largest, if id % 2 == 0 { :top } else { :bottom }),
   )
-  check("one long line", [Line { runs: tied }], 2 * largest)
+  check("one long line", [Line { runs: tied }], 2 * largest, largest)
 
   broken = List.filled(count, Line { runs: [Run.leaf(0, huge, largest)] })
-  check("one run across many lines", broken, count * 2 * largest)
+  check("one run across many lines", broken, count * 2 * largest, count * largest)
 
   var nest = Run.leaf(0, huge, largest, :raise(largest))
   for id in 1..count { nest = Run.box(id, huge, [nest], :raise(largest)) }
-  check("boxes within boxes", [Line { runs: [nest] }], (count + 2) * largest)
+  check("boxes within boxes", [Line { runs: [nest] }], (count + 2) * largest, largest)
 }

@@ -152,3 +152,17 @@ test "every small line of three runs matches the model" {
 }
 
 fn holding(run: Run, take runs: List<Run>) -> Run { Run.box(run.id, run.metrics, runs, run.align) }
+
+// Generated boxes are seldom more than a few deep, so this nests them by hand.
+test "deeply nested boxes match the model, with runs before and after each" {
+  first_align = each(0..aligns.size)
+  var nest = Run.leaf(0, sizes[0], 5)
+  for depth in 1..=40 {
+    align = aligns[(first_align + depth) % aligns.size]
+    before = Run.leaf(-depth, sizes[0], depth)
+    after = Run.leaf(100 + depth, sizes[2], 3, :subscript)
+    nest = Run.box(depth, sizes[depth % sizes.size], [before, nest, after], align)
+  }
+
+  expect_model([Line { runs: [nest, nest], left: -7 }], sizes[1], Options {})
+}
