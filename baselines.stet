@@ -5,8 +5,8 @@
 
 pub module
 
-part input, flatten, groups, line, pieces, selection, rules
-part proofs/groups
+part input, flatten, groups, line, pieces, selection, outline, rules
+part proofs/flatten, proofs/groups
 
 pub data Options {
   // Where the paragraph starts, such as the bottom of the one before it.
@@ -27,9 +27,10 @@ pub type Layout { pub readonly lines: List<PlacedLine> }
 pub fn lay_out(lines: [Line], font: Metrics, options: Options = Options {}) -> Layout {
   claim result.lines.size == lines.size
   claim is_stacked(result.lines, options)
-  claim every at, line in lines { is_aligned(result.lines[at], flatten(line).items, font) }
-  claim every at, line in lines { keeps_its_ties(result.lines[at], flatten(line).items, font) }
-  claim every at, line in lines { is_tight(result.lines[at], flatten(line).items, font) }
+  claim every at, line in lines { spans_its_runs(result.lines[at], line) }
+  claim every at, line in lines { is_aligned(result.lines[at], entries_in(line), font) }
+  claim every at, line in lines { keeps_its_ties(result.lines[at], entries_in(line), font) }
+  claim every at, line in lines { is_tight(result.lines[at], entries_in(line), font) }
 
   var placed = List<PlacedLine>(), free_from: Int = options.top
   for at, line in lines {

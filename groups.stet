@@ -39,8 +39,8 @@ fn group_items(items: [Item], font: Metrics) -> Grouping {
   claim result.spots.size == items.size
   claim covers(result.groups, result.spots, items, font)
   claim every at in 0..items.size { is_attached(result.spots, items, font, at) }
-  claim result.groups.size == items.count(is_tied) + 1
-  claim is_numbered(result.groups, result.spots, items)
+  claim result.groups.size == items.map(entry_of).count(is_tied) + 1
+  claim is_numbered(result.groups, result.spots, items.map(entry_of))
   claim every index, group in result.groups {
     reaches_above(result.spots, items, font, index, group.above)
   }

@@ -23,9 +23,10 @@ pub data PlacedLine { bounds: Rect, baseline: Int, runs: List<PlacedRun> }
 fn place_line(line: Line, font: Metrics, free_from: Int, grid: Grid?) -> PlacedLine {
   claim holds_its_runs(result)
   claim is_first_fit(result, free_from, grid)
-  claim is_aligned(result, flatten(line).items, font)
-  claim keeps_its_ties(result, flatten(line).items, font)
-  claim is_tight(result, flatten(line).items, font)
+  claim spans_its_runs(result, line)
+  claim is_aligned(result, entries_in(line), font)
+  claim keeps_its_ties(result, entries_in(line), font)
+  claim is_tight(result, entries_in(line), font)
 
   Row { items, right } = flatten(line)
   var grouping = group_items(items, font)

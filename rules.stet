@@ -57,50 +57,58 @@ spec fn follows_parent(align: Align, run: PlacedRun, parent: Metrics, y: Int) ->
   }
 }
 
-spec fn has_shape_of(run: PlacedRun, item: Item) -> Bool {
+// Whether a line begins where it was told to, and is exactly as wide as its runs.
+spec fn spans_its_runs(placed: PlacedLine, line: Line) -> Bool {
+  placed.bounds.left == line.left and placed.bounds.right == line.left + total_width(line.runs)
+}
+
+spec fn has_shape_of(run: PlacedRun, item: Entry) -> Bool {
   run.id == item.id
-    and run.parent == item.parent
+    and (run.parent else -1) == item.parent
     and run.bounds.left == item.left
     and run.bounds.right == item.right
     and run.bounds.top == run.baseline - item.metrics.ascent
     and run.bounds.bottom == run.baseline + item.metrics.descent
 }
 
-spec fn is_aligned(line: PlacedLine, items: [Item], font: Metrics) -> Bool {
+spec fn is_aligned(line: PlacedLine, items: [Entry], font: Metrics) -> Bool {
   line.runs.size == items.size and every at, item in items {
-    has_shape_of(line.runs[at], item) and match item.parent {
-      some(box) => box < at
-        and follows_parent(item.align, line.runs[at], items[box].metrics, line.runs[box].baseline)
-      none => follows_parent(item.align, line.runs[at], font, line.baseline)
-    }
+    has_shape_of(line.runs[at], item)
+      and if item.parent >= 0 {
+        box = item.parent
+        box < at
+          and follows_parent(item.align, line.runs[at], items[box].metrics, line.runs[box].baseline)
+      } else {
+        follows_parent(item.align, line.runs[at], font, line.baseline)
+      }
   }
 }
 
-spec fn is_tied(item: Item) -> Bool { item.align is :top | :bottom }
+spec fn is_tied(item: Entry) -> Bool { item.align is :top | :bottom }
 
 // Returns n for the nth tied item and all that moves with it, and 0 for the rest of the line.
-spec fn group_of(items: [Item], at: Int) -> Int {
+spec fn group_of(items: [Entry], at: Int) -> Int {
   decreases max(at, 0)
 
   item = items.get(at) else return 0
   if is_tied(item) { return items[..at].count(is_tied) + 1 }
-  if item.parent is some(box) and box < at { group_of(items, box) } else { 0 }
+  if 0 <= item.parent < at { group_of(items, item.parent) } else { 0 }
 }
 
 // Whether something in a group is right at the line's top. The paragraph's font is in group 0.
-spec fn touches_top(line: PlacedLine, items: [Item], font: Metrics, group: Int) -> Bool {
+spec fn touches_top(line: PlacedLine, items: [Entry], font: Metrics, group: Int) -> Bool {
   (group == 0 and line.baseline - font.ascent == line.bounds.top) or any at, run in line.runs {
     group_of(items, at) == group and run.bounds.top == line.bounds.top
   }
 }
 
-spec fn touches_bottom(line: PlacedLine, items: [Item], font: Metrics, group: Int) -> Bool {
+spec fn touches_bottom(line: PlacedLine, items: [Entry], font: Metrics, group: Int) -> Bool {
   (group == 0 and line.baseline + font.descent == line.bounds.bottom) or any at, run in line.runs {
     group_of(items, at) == group and run.bounds.bottom == line.bounds.bottom
   }
 }
 
-spec fn keeps_its_ties(line: PlacedLine, items: [Item], font: Metrics) -> Bool {
+spec fn keeps_its_ties(line: PlacedLine, items: [Entry], font: Metrics) -> Bool {
   every at, item in items {
     (if item.align is :top { touches_top(line, items, font, group_of(items, at)) })
       and (if item.align is :bottom { touches_bottom(line, items, font, group_of(items, at)) })
@@ -110,7 +118,7 @@ spec fn keeps_its_ties(line: PlacedLine, items: [Item], font: Metrics) -> Bool {
 // Whether the line has room for the font, and one group alone fills it from top to bottom. Since
 // everything fits, the line is then exactly as tall as its tallest group. So it's taller than
 // group 0 only if some tied item is.
-spec fn is_tight(line: PlacedLine, items: [Item], font: Metrics) -> Bool {
+spec fn is_tight(line: PlacedLine, items: [Entry], font: Metrics) -> Bool {
   line.bounds.top <= line.baseline - font.ascent
     and line.baseline + font.descent <= line.bounds.bottom
     and any group in 0..=items.count(is_tied) {

@@ -37,7 +37,7 @@ spec fn is_shifted(spot: Spot, parent: Spot, how: Attachment) -> Bool {
 }
 
 // Whether each item is in the group that the rules give it, and a tied item's group is at its edge.
-spec fn is_numbered(groups: [Group], spots: [Spot], items: [Item]) -> Bool {
+spec fn is_numbered(groups: [Group], spots: [Spot], items: [Entry]) -> Bool {
   spots.size <= items.size and every at, spot in spots {
     spot.group == group_of(items, at)
       and spot.group < groups.size
