@@ -22,13 +22,21 @@ pub data Piece {
 // Runs that share an id are taken to be parts of one run.
 pub fn Layout.pieces(self) -> List<Piece> {
   claim result.size == @lines.sum(line => line.runs.size)
+  claim result.map(part_of) == parts_in(@lines)
   claim every at, piece in result {
     starts_right(piece, result, at) and ends_right(piece, result, at)
   }
 
   var pieces = List<Piece>()
   for line_index, line in @lines {
-    for run in line.runs { pieces.push(run.as_whole_piece(line_index)) }
+    invariant pieces.map(part_of) == parts_in(@lines[..line_index])
+
+    for at, run in line.runs {
+      invariant pieces.map(part_of)
+        == parts_in(@lines[..line_index]) + parts_on(line_index, line.runs[..at])
+
+      pieces.push(run.as_whole_piece(line_index))
+    }
   }
 
   link_parts(edit pieces)
@@ -84,9 +92,24 @@ fn link_parts(edit pieces: [Piece]) {
   }
 }
 
-spec fn is_same_part(a: Piece, b: Piece) -> Bool {
-  a.id == b.id and a.line == b.line and a.bounds == b.bounds and a.baseline == b.baseline
+// What a piece takes from its run.
+spec data Part { id: Int, line: Int, bounds: Rect, baseline: Int }
+
+spec fn part_of(piece: Piece) -> Part {
+  Part { id: piece.id, line: piece.line, bounds: piece.bounds, baseline: piece.baseline }
 }
+
+spec fn parts_on(line: Int, runs: [PlacedRun]) -> [Part] {
+  runs.map(run => Part { id: run.id, line, bounds: run.bounds, baseline: run.baseline })
+}
+
+// Lists every run of some lines, in order, with the index of its line.
+spec fn parts_in(lines: [PlacedLine]) -> [Part] {
+  last = lines.last() else return []
+  parts_in(lines[..lines.size - 1]) + parts_on(lines.size - 1, last.runs)
+}
+
+spec fn is_same_part(a: Piece, b: Piece) -> Bool { part_of(a) == part_of(b) }
 
 spec fn has_id(parts: [Piece], id: Int, start: Int, end: Int) -> Bool {
   any at, part in parts { start <= at < end and part.id == id }
