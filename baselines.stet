@@ -31,6 +31,7 @@ pub fn lay_out(lines: [Line], font: Metrics, options: Options = Options {}) -> L
   claim every at, line in lines { is_aligned(result.lines[at], entries_in(line), font) }
   claim every at, line in lines { keeps_its_ties(result.lines[at], entries_in(line), font) }
   claim every at, line in lines { is_tight(result.lines[at], entries_in(line), font) }
+  claim every at, line in lines { stays_by_tallest(result.lines[at], entries_in(line), font) }
 
   var placed = List<PlacedLine>(), free_from: Int = options.top
   for at, line in lines {

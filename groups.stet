@@ -41,6 +41,7 @@ fn group_items(items: [Item], font: Metrics) -> Grouping {
   claim every at in 0..items.size { is_attached(result.spots, items, font, at) }
   claim result.groups.size == items.map(entry_of).count(is_tied) + 1
   claim is_numbered(result.groups, result.spots, items.map(entry_of))
+  claim has_leaders(result.groups, result.spots, items)
   claim every index, group in result.groups {
     reaches_above(result.spots, items, font, index, group.above)
   }

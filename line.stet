@@ -27,6 +27,7 @@ fn place_line(line: Line, font: Metrics, free_from: Int, grid: Grid?) -> PlacedL
   claim is_aligned(result, entries_in(line), font)
   claim keeps_its_ties(result, entries_in(line), font)
   claim is_tight(result, entries_in(line), font)
+  claim stays_by_tallest(result, entries_in(line), font)
 
   Row { items, right } = flatten(line)
   var grouping = group_items(items, font)

@@ -125,3 +125,17 @@ spec fn is_tight(line: PlacedLine, items: [Entry], font: Metrics) -> Bool {
       touches_top(line, items, font, group) and touches_bottom(line, items, font, group)
     }
 }
+
+// Whether the untied runs and the font are at the line's top if a `:top` run fills the line, and at
+// its bottom if none does. Where they fill it themselves, they're at both.
+spec fn stays_by_tallest(line: PlacedLine, items: [Entry], font: Metrics) -> Bool {
+  is_filled_from_top = any at, item in items {
+    item.align is :top and touches_bottom(line, items, font, group_of(items, at))
+  }
+
+  if is_filled_from_top {
+    touches_top(line, items, font, 0)
+  } else {
+    touches_bottom(line, items, font, 0)
+  }
+}

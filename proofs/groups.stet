@@ -46,6 +46,17 @@ spec fn is_numbered(groups: [Group], spots: [Spot], items: [Entry]) -> Bool {
   }
 }
 
+// Whether each group but the first has a run that ties it to its edge, and the first is at the top.
+spec fn has_leaders(groups: [Group], spots: [Spot], items: [Item]) -> Bool {
+  spots.size <= items.size and every index, group in groups {
+    if group.edge is :top {
+      index == 0 or any at, spot in spots { spot.group == index and items[at].align is :top }
+    } else {
+      index > 0
+    }
+  }
+}
+
 // Whether some member of a group reaches exactly this far.
 spec fn reaches_above(spots: [Spot], items: [Item], font: Metrics, group: Int, above: Int) -> Bool {
   (group == 0 and above == font.ascent) or any at, spot in spots {
