@@ -6,7 +6,7 @@
 pub module
 
 part input, flatten, groups, line, pieces, selection, outline, rules
-part proofs/flatten, proofs/groups
+part proofs/flatten, proofs/groups, proofs/outline
 
 pub data Options {
   // Where the paragraph starts, such as the bottom of the one before it.
@@ -20,6 +20,7 @@ pub data Options {
 // A paragraph that has been laid out. It has one line for each that was passed in.
 pub type Layout { pub readonly lines: List<PlacedLine> }
   claim every line in @lines { holds_its_runs(line) }
+  claim every line in @lines { never_collide(line.runs) }
   claim never_overlap(@lines)
 
 // Works out how tall each line is, and where each run goes. `font` is the paragraph's own font.

@@ -22,6 +22,7 @@ pub data PlacedLine { bounds: Rect, baseline: Int, runs: List<PlacedRun> }
 // The line's top is at `free_from`, or as little below it as the grid allows.
 fn place_line(line: Line, font: Metrics, free_from: Int, grid: Grid?) -> PlacedLine {
   claim holds_its_runs(result)
+  claim never_collide(result.runs)
   claim is_first_fit(result, free_from, grid)
   claim spans_its_runs(result, line)
   claim is_aligned(result, entries_in(line), font)
@@ -29,6 +30,7 @@ fn place_line(line: Line, font: Metrics, free_from: Int, grid: Grid?) -> PlacedL
   claim is_tight(result, entries_in(line), font)
   claim stays_by_tallest(result, entries_in(line), font)
 
+  proof outline_is_orderly(line.runs, -1, 0, line.left)
   Row { items, right } = flatten(line)
   var grouping = group_items(items, font)
   top_height = grouping.tallest(:top)

@@ -14,6 +14,20 @@ pub spec fn holds_its_runs(line: PlacedLine) -> Bool {
     and every run in line.runs { is_inside(run.bounds, line.bounds) }
 }
 
+// Whether each run is between the sides of its box, and clear of the earlier runs in that box.
+pub spec fn never_collide(runs: [PlacedRun]) -> Bool {
+  every at, run in runs {
+    (if run.parent is some(box) {
+      box < at
+        and runs[box].bounds.left <= run.bounds.left
+        and run.bounds.right <= runs[box].bounds.right
+    })
+      and every earlier in 0..at {
+        if runs[earlier].parent == run.parent { runs[earlier].bounds.right <= run.bounds.left }
+      }
+  }
+}
+
 pub spec fn never_overlap(lines: [PlacedLine]) -> Bool {
   every i in 0..lines.size {
     every j in 0..i { lines[j].bounds.bottom <= lines[i].bounds.top }
