@@ -5,7 +5,10 @@
 
 pub module
 
-part input, flatten, groups, line, pieces, selection, outline, rules
+must only panic explicitly
+must terminate
+
+part input, limits, flatten, groups, line, pieces, selection, outline, rules
 part proofs/flatten, proofs/groups, proofs/outline
 
 pub data Options {
@@ -26,6 +29,8 @@ pub type Layout { pub readonly lines: List<PlacedLine> }
 // Works out how tall each line is, and where each run goes. `font` is the paragraph's own font.
 // Every line has room for it, even an empty one.
 pub fn lay_out(lines: [Line], font: Metrics, options: Options = Options {}) -> Layout {
+  claim terminates
+  claim never panics except [too_large]
   claim result.lines.size == lines.size
   claim is_stacked(result.lines, options)
   claim every at, line in lines { spans_its_runs(result.lines[at], line) }
@@ -39,7 +44,7 @@ pub fn lay_out(lines: [Line], font: Metrics, options: Options = Options {}) -> L
     invariant free_from
       == if at == 0 { options.top } else { placed[at - 1].bounds.bottom + options.gap }
 
-    next = place_line(line, font, free_from, options.grid)
+    next = place_line(line, font, LineTop.of(free_from) else too_large(), options.grid)
     free_from = next.bounds.bottom + options.gap
     placed.push(next)
   }

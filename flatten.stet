@@ -16,6 +16,7 @@ fn flatten(line: Line) -> Row {
   claim terminates
   claim result.items.map(entry_of) == entries_in(line)
   claim result.right == line.left + total_width(line.runs)
+  claim boxes_come_first(result.items)
   claim line.left <= result.right
   claim every item in result.items { line.left <= item.left <= item.right <= result.right }
 
@@ -44,7 +45,7 @@ fn flatten(line: Line) -> Row {
     levels.push(Level { box: level.box, rest: level.rest[1..] })
     spec entries = entries + [entry_at(run, level.box else -1, left)]
     match run.content {
-      :leaf(width) => x += width
+      :leaf(width) => x = x.checked_add(width) else too_large()
       :box(runs) => {
         levels.push(Level { box: items.size, rest: runs })
         spec ends = ends + [left + total_width(runs)]

@@ -8,15 +8,15 @@ part of baselines
 type Edge = top | bottom
 
 // `above` and `below` are how far the group's runs reach from the baseline of its first member.
-data Group { edge: Edge, above: Int, below: Int }
+data Group { edge: Edge, above: Reach, below: Reach }
 
 // The index of an item's group, and how far the item's baseline is above that group's.
-data Spot { group: Size, rise: Int }
+data Spot { group: Size, rise: Rise }
 
 // There is a spot for each item.
 data Grouping { groups: List<Group>, spots: List<Spot> }
 
-type Attachment = to_edge(Edge) | above_parent(Int)
+type Attachment = to_edge(Edge) | above_parent(Shift)
 
 fn attachment(align: Align, own: Metrics, parent: Metrics) -> Attachment {
   match align {
@@ -36,6 +36,7 @@ fn attachment(align: Align, own: Metrics, parent: Metrics) -> Attachment {
 }
 
 fn group_items(items: [Item], font: Metrics) -> Grouping {
+  proved require boxes_come_first(items)
   claim result.spots.size == items.size
   claim covers(result.groups, result.spots, items, font)
   claim every at in 0..items.size { is_attached(result.spots, items, font, at) }
@@ -67,7 +68,7 @@ fn group_items(items: [Item], font: Metrics) -> Grouping {
         groups.push(Group { edge, above: own.ascent, below: own.descent })
       }
       :above_parent(shift) => {
-        rise = parent_spot.rise + shift
+        rise = Rise.of(parent_spot.rise + shift) else too_large()
         spots.push(Spot { group: parent_spot.group, rise })
         edit group = groups[parent_spot.group]
         group.above = max(group.above, own.ascent + rise)
@@ -96,7 +97,7 @@ fn Grouping.tallest(self, edge: Edge) -> Int {
 }
 
 // Returns how far the group's baseline is below the top of a line of this height.
-fn Group.depth(self, height: Int) -> Int {
+inline fn Group.depth(self, height: Int) -> Int {
   match @edge {
     :top => @above
     :bottom => height - @below

@@ -4,8 +4,8 @@ part of baselines
 
 pub data Rect { left: Int, top: Int, right: Int, bottom: Int }
 
-pub fn Rect.width(self) -> Int { @right - @left }
-pub fn Rect.height(self) -> Int { @bottom - @top }
+pub fn Rect.width(self) -> Int { @right.checked_sub(@left) else too_large() }
+pub fn Rect.height(self) -> Int { @bottom.checked_sub(@top) else too_large() }
 
 pub data PlacedRun {
   id: Int,
@@ -20,7 +20,7 @@ pub data PlacedRun {
 pub data PlacedLine { bounds: Rect, baseline: Int, runs: List<PlacedRun> }
 
 // The line's top is at `free_from`, or as little below it as the grid allows.
-fn place_line(line: Line, font: Metrics, free_from: Int, grid: Grid?) -> PlacedLine {
+fn place_line(line: Line, font: Metrics, free_from: LineTop, grid: Grid?) -> PlacedLine {
   claim holds_its_runs(result)
   claim never_collide(result.runs)
   claim is_first_fit(result, free_from, grid)
@@ -52,7 +52,7 @@ fn place_line(line: Line, font: Metrics, free_from: Int, grid: Grid?) -> PlacedL
 }
 
 // Returns the first position at or below y that a baseline may have.
-fn snap_down(y: Int, grid: Grid?) -> Int {
+inline fn snap_down(y: Int, grid: Grid?) -> Int {
   claim if grid is some(rules) {
     (result - rules.origin) % rules.step == 0 and y <= result < y + rules.step
   } else {
@@ -63,7 +63,7 @@ fn snap_down(y: Int, grid: Grid?) -> Int {
   y + (origin - y).floor_mod(step)
 }
 
-fn Item.placed_on(self, baseline: Int) -> PlacedRun {
+inline fn Item.placed_on(self, baseline: Int) -> PlacedRun {
   top = baseline - @metrics.ascent
   bottom = baseline + @metrics.descent
   PlacedRun {

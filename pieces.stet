@@ -21,6 +21,7 @@ pub data Piece {
 // Returns a piece for each placed run, in the order to paint them, with a box before its contents.
 // Runs that share an id are taken to be parts of one run.
 pub fn Layout.pieces(self) -> List<Piece> {
+  claim never panics except [too_large]
   claim result.size == @lines.sum(line => line.runs.size)
   claim result.map(part_of) == parts_in(@lines)
   claim every at, piece in result {
@@ -75,7 +76,7 @@ fn link_parts(edit pieces: [Piece]) {
     earlier = widths.get(piece.id)
     piece.is_first = earlier is none
     piece.offset = earlier else 0
-    widths[piece.id] = piece.offset + piece.bounds.width()
+    widths[piece.id] = piece.offset.checked_add(piece.bounds.width()) else too_large()
   }
 
   var seen = Set<Int>()

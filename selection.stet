@@ -18,6 +18,7 @@ pub fn Layout.selection(self, a: Caret, b: Caret) -> List<Rect> fails NoSuchLine
   spec first = min(a.line, b.line)
   spec last = max(a.line, b.line)
 
+  claim never panics
   claim fails == (last >= @lines.size)
   claim if succeeds { result.size == last - first + 1 }
 
@@ -70,6 +71,7 @@ spec fn is_past(line: Int, x: Int, caret: Caret) -> Bool {
 // Returns the index of the line that a pointer at y is in, or none if there are no lines. A gap
 // belongs to the line above it, and the first and last lines extend forever.
 pub fn Layout.line_at(self, y: Int) -> Size? {
+  claim never panics
   claim (result is none) == @lines.is_empty()
   claim if result is some(at) {
     at < @lines.size

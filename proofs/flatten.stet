@@ -13,6 +13,12 @@ spec fn entry_of(item: Item) -> Entry {
   }
 }
 
+spec fn boxes_come_first(items: [Item]) -> Bool {
+  every at, item in items {
+    if item.parent is some(box) { box < at }
+  }
+}
+
 // Lists the runs that are still to come, from the innermost level outward.
 spec fn remaining(levels: [Level], start: Int, x: Int) -> [Entry] {
   level = levels.last() else return []

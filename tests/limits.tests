@@ -2,6 +2,8 @@
 // out here.
 
 import baselines { Coordinate, Grid, Length, Line, Metrics, Options, Run, Shift, Step, lay_out }
+import sim
+import tasks
 import ./helpers { body, levels, one_line, rect, text }
 
 const largest = 1 << 32
@@ -41,4 +43,31 @@ test "every size can be the largest at once, at either end of the coordinates" {
     rect(start, start + half, start + largest, start + 6 * half),
     rect(start, start + 9 * half, start + largest, start + 14 * half),
   ]
+}
+
+// Returns whether the work panicked.
+fn panics(work: concurrent fn() -> Int) -> Bool {
+  sim.allow_panics(2)
+  _ = tasks.isolated(work) catch _ { return true }
+  false
+}
+
+test "a rectangle that's too large to measure panics, and doesn't wrap around" {
+  most = Int.max_value()
+  expect rect(0, 1, most, most).width() == most and rect(1, 0, most, most).height() == most
+  expect panics(() => rect(-1, 0, most, 0).width())
+  expect panics(() => rect(0, -1, 0, most).height())
+}
+
+// Returns the whole width of some nested boxes that share an id, around 2^15 of the widest leaves.
+fn shared_width(boxes: Int) -> Int {
+  var nest = Run.box(1, body, List.filled(1 << 15, Run.leaf(2, body, largest)))
+  for _ in 1..boxes { nest = Run.box(1, body, [nest]) }
+  lay_out([Line { runs: [nest] }], body).pieces()[0].whole_width
+}
+
+// Each box counts the same leaves again, so this takes far fewer runs than any other overflow.
+test "nested boxes that share an id panic once their whole width is too large for an Int" {
+  expect shared_width((1 << 16) - 1) == ((1 << 16) - 1) * (1 << 47)
+  expect panics(() => shared_width(1 << 16))
 }

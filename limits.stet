@@ -1,0 +1,15 @@
+// Keeps the package's arithmetic within an Int.
+//
+// Most sums are proved to fit from these ranges. The few that grow with a paragraph are checked.
+
+part of baselines
+
+// How far an item's baseline is above its group's, and how far a group reaches from its baseline.
+type Rise = Int where -(1 << 60) <= it <= 1 << 60
+type Reach = Int where 0 <= it <= (1 << 60) + (1 << 32)
+
+// Where a line can start, and still leave room below for the tallest group.
+type LineTop = Int where -(1 << 60) <= it <= 1 << 62
+
+// This is the package's only panic.
+fn too_large() -> never { panic("a distance in this layout is too large for an Int") }
