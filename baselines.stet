@@ -31,6 +31,7 @@ pub type Layout { pub readonly lines: List<PlacedLine> }
 pub fn lay_out(lines: [Line], font: Metrics, options: Options = Options {}) -> Layout {
   claim terminates
   claim never panics except [too_large]
+  claim if lines_and_runs(lines) <= safe_count { too_large never called }
   claim result.lines.size == lines.size
   claim is_stacked(result.lines, options)
   claim every at, line in lines { spans_its_runs(result.lines[at], line) }
@@ -43,7 +44,10 @@ pub fn lay_out(lines: [Line], font: Metrics, options: Options = Options {}) -> L
   for at, line in lines {
     invariant free_from
       == if at == 0 { options.top } else { placed[at - 1].bounds.bottom + options.gap }
+    invariant free_from <= options.top + lines_and_runs(lines[..at]) * (1 << 34)
+    invariant if lines_and_runs(lines) <= safe_count { too_large never called }
 
+    prove lines_and_runs(lines[..at]) + 1 + run_count(line.runs) <= lines_and_runs(lines)
     next = place_line(line, font, LineTop.of(free_from) else too_large(), options.grid)
     free_from = next.bounds.bottom + options.gap
     placed.push(next)

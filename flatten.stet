@@ -14,6 +14,7 @@ data Level { box: Size?, rest: [Run] }
 // This keeps a stack of its own in place of recursing, so that boxes can nest to any depth.
 fn flatten(line: Line) -> Row {
   claim terminates
+  claim if run_count(line.runs) <= safe_count { too_large never called }
   claim result.items.map(entry_of) == entries_in(line)
   claim result.right == line.left + total_width(line.runs)
   claim boxes_come_first(result.items)
@@ -32,6 +33,7 @@ fn flatten(line: Line) -> Row {
     invariant will_end_at(levels, ends, entries, x)
     invariant (ends.first() else x) == line.left + total_width(line.runs)
     invariant is_done_or_open(items, entries, levels)
+    invariant x <= line.left + items.size * (1 << 32)
     invariant line.left <= x and every item in items { line.left <= item.left <= item.right <= x }
 
     if level.rest.is_empty() {

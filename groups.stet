@@ -37,6 +37,11 @@ fn attachment(align: Align, own: Metrics, parent: Metrics) -> Attachment {
 
 fn group_items(items: [Item], font: Metrics) -> Grouping {
   proved require boxes_come_first(items)
+  claim if items.size <= safe_count { too_large never called }
+  claim every group in result.groups {
+    max(group.above, group.below) <= (items.size + 1) * (1 << 32)
+  }
+
   claim result.spots.size == items.size
   claim covers(result.groups, result.spots, items, font)
   claim every at in 0..items.size { is_attached(result.spots, items, font, at) }
@@ -55,6 +60,8 @@ fn group_items(items: [Item], font: Metrics) -> Grouping {
   var spots = List<Spot>()
   for at, item in items {
     invariant spots.size == at and covers(groups, spots, items, font)
+    invariant every spot in spots { spot.rise.abs() <= at * (1 << 32) }
+    invariant every group in groups { max(group.above, group.below) <= (at + 1) * (1 << 32) }
 
     own = item.metrics
     (parent, parent_spot) = match item.parent {

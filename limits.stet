@@ -11,5 +11,10 @@ type Reach = Int where 0 <= it <= (1 << 60) + (1 << 32)
 // Where a line can start, and still leave room below for the tallest group.
 type LineTop = Int where -(1 << 60) <= it <= 1 << 62
 
+// A paragraph is proved not to overflow if it has at most this many lines and runs, taken together.
+const safe_count = 100_000_000
+
 // This is the package's only panic.
 fn too_large() -> never { panic("a distance in this layout is too large for an Int") }
+
+spec fn lines_and_runs(lines: [Line]) -> Int { lines.sum(line => 1 + run_count(line.runs)) }

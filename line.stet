@@ -21,6 +21,8 @@ pub data PlacedLine { bounds: Rect, baseline: Int, runs: List<PlacedRun> }
 
 // The line's top is at `free_from`, or as little below it as the grid allows.
 fn place_line(line: Line, font: Metrics, free_from: LineTop, grid: Grid?) -> PlacedLine {
+  claim if run_count(line.runs) <= safe_count { too_large never called }
+  claim result.bounds.bottom - result.bounds.top <= (run_count(line.runs) + 1) * (1 << 33)
   claim holds_its_runs(result)
   claim never_collide(result.runs)
   claim is_first_fit(result, free_from, grid)

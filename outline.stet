@@ -41,6 +41,7 @@ spec fn entry_at(run: Run, parent: Int, left: Int) -> Entry {
 // and began at x. A box's contents begin where it does, and each run where the one before it ends.
 spec fn outline(runs: [Run], parent: Int, start: Int, x: Int) -> [Entry] {
   decreases run_count(runs)
+  claim result.size == run_count(runs)
 
   first = runs.first() else return []
   entry = entry_at(first, parent, x)
