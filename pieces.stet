@@ -22,6 +22,7 @@ pub data Piece {
 // Runs that share an id are taken to be parts of one run.
 pub fn Layout.pieces(self) -> List<Piece> {
   claim never panics except [too_large]
+  claim if has_safe_pieces(@lines) { too_large never called }
   claim result.size == @lines.sum(line => line.runs.size)
   claim result.map(part_of) == parts_in(@lines)
   claim every at, piece in result {
@@ -31,10 +32,16 @@ pub fn Layout.pieces(self) -> List<Piece> {
   var pieces = List<Piece>()
   for line_index, line in @lines {
     invariant pieces.map(part_of) == parts_in(@lines[..line_index])
+    invariant if has_safe_pieces(@lines) {
+      every piece in pieces { has_safe_width(piece.bounds) }
+    }
 
     for at, run in line.runs {
       invariant pieces.map(part_of)
         == parts_in(@lines[..line_index]) + parts_on(line_index, line.runs[..at])
+      invariant if has_safe_pieces(@lines) {
+        every piece in pieces { has_safe_width(piece.bounds) }
+      }
 
       pieces.push(run.as_whole_piece(line_index))
     }
@@ -59,7 +66,9 @@ fn PlacedRun.as_whole_piece(self, line: Size) -> Piece {
 
 fn link_parts(edit pieces: [Piece]) {
   spec parts = old pieces
+  spec is_safe = parts.size <= safe_count and every part in parts { has_safe_width(part.bounds) }
 
+  claim if is_safe { too_large never called }
   claim every at, piece in pieces {
     is_same_part(piece, parts[at])
       and starts_right(piece, parts, at)
@@ -72,6 +81,9 @@ fn link_parts(edit pieces: [Piece]) {
     invariant every i in 0..at { starts_right(pieces[i], parts, i) }
     invariant every id: Int { widths.has(id) == has_id(parts, id, 0, at) }
     invariant every id: Int { (widths.get(id) else 0) == width_of(parts[..at], id) }
+    invariant if is_safe {
+      every id: Int { 0 <= (widths.get(id) else 0) <= at * safe_width }
+    }
 
     earlier = widths.get(piece.id)
     piece.is_first = earlier is none
