@@ -20,6 +20,7 @@ pub fn Layout.selection(self, a: Caret, b: Caret) -> List<Rect> fails NoSuchLine
 
   claim never panics
   claim fails == (last >= @lines.size)
+  claim if last >= @lines.size { fails NoSuchLine { line } and line == last }
   claim if succeeds { result.size == last - first + 1 }
 
   // No stripe shows between two rectangles, and nothing is painted twice.
@@ -32,6 +33,12 @@ pub fn Layout.selection(self, a: Caret, b: Caret) -> List<Rect> fails NoSuchLine
     every at, rect in result {
       is_highlight(rect, @lines[first + at].bounds, first + at, a, b)
     }
+  }
+
+  // A cursor covers nothing wherever it is, so the claim above doesn't place it.
+  claim if succeeds and a == b {
+    line = @lines[a.line].bounds
+    result[0].left == max(line.left, min(a.x, line.right))
   }
 
   (start, end) = if (a.line, a.x) <= (b.line, b.x) { (a, b) } else { (b, a) }
