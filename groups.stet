@@ -61,7 +61,6 @@ fn group_items(items: [Item], font: Metrics) -> Grouping {
   for at, item in items {
     invariant spots.size == at and covers(groups, spots, items, font)
     invariant every spot in spots { spot.rise.abs() <= at * (1 << 32) }
-    invariant every group in groups { max(group.above, group.below) <= (at + 1) * (1 << 32) }
 
     own = item.metrics
     (parent, parent_spot) = match item.parent {

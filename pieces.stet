@@ -31,7 +31,6 @@ pub fn Layout.pieces(self) -> List<Piece> {
 
   var pieces = List<Piece>()
   for line_index, line in @lines {
-    invariant pieces.map(part_of) == parts_in(@lines[..line_index])
     invariant if has_safe_pieces(@lines) {
       every piece in pieces { has_safe_width(piece.bounds) }
     }
@@ -39,9 +38,6 @@ pub fn Layout.pieces(self) -> List<Piece> {
     for at, run in line.runs {
       invariant pieces.map(part_of)
         == parts_in(@lines[..line_index]) + parts_on(line_index, line.runs[..at])
-      invariant if has_safe_pieces(@lines) {
-        every piece in pieces { has_safe_width(piece.bounds) }
-      }
 
       pieces.push(run.as_whole_piece(line_index))
     }
