@@ -5,6 +5,7 @@
 - **Where does the text go when a top item and a bottom item are both taller than it?** It stays at the edge that the taller one is tied to, and at the top if they're equal. So the shorter one moves nothing.
 - **Does snapping to a grid make a line taller?** No. It moves the whole line down, and the slack is a gap between lines.
 - **Does a box's background grow to cover taller runs inside it?** No. It covers the box's own reach, as in CSS.
+- **What should `pieces` do with a box that's inside another with the same id?** Different runs should have different ids, but nothing refuses it. They count as parts of one run, so their widths are added, and enough of them overflow `whole_width` and panic.
 
 ## Rules that must always hold
 1. Nothing sticks out of its line.
@@ -14,6 +15,8 @@
 5. With a grid, every line's baseline is on it, and no line skips a grid line that it could have used.
 6. A run that crosses lines gets one background piece for each of its parts, with one start and one end.
 7. A selection covers what's between its two ends, with no stripes between lines and nothing painted twice.
+8. Runs stand side by side. A leaf has its own width, and a box is as wide as its contents, at any depth.
+9. A paragraph of up to 100 million lines and runs is laid out without a panic. A distance that's too large panics, and never wraps around.
 
 ## Other rules
 - A third, a fifth or a half of a parent's size is rounded down to a whole unit. A `:middle` run that can't be centered exactly is half a unit low.

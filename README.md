@@ -62,7 +62,7 @@ selected: x 0 to 10, y 27 to 51
 demo/main.stet is a longer program that draws a paragraph. Build it with `stet build demo/main.stet -o tmp/demo`, and run `tmp/demo > tmp/demo.svg`.
 
 ## Using it
-Distances are whole numbers of a unit that you choose, such as 1/64 of a pixel, and y grows downward. A size or a shift may be up to 2^32, and only a shift may be negative. Check a number from outside with `Length.of(n)` or `Shift.of(n)`, since passing one that's out of range panics.
+Distances are whole numbers of a unit that you choose, such as 1/64 of a pixel, and y grows downward. A size may be from 0 to 2^32, a grid's step from 1 to 2^32, a shift from -2^32 to 2^32, and a starting coordinate from -2^60 to 2^60. Check a number from outside with `Length.of(n)`, `Step.of(n)`, `Shift.of(n)` or `Coordinate.of(n)`, since passing one that's out of range panics.
 
 | Call | What it returns |
 |-|-|
@@ -86,17 +86,31 @@ A run's parent is the box that it's in, or else the paragraph's font.
 Runs are set from left to right, so put right-to-left text in visual order first. To pad a box, put a blank leaf at its start or end.
 
 ## What's proved
-For any input, if the call returns:
-- Every run is placed once, with its own id, ascent and descent, and lies inside its line.
+Every call returns, as long as memory lasts and no distance overflows:
+- `lay_out` never panics on a paragraph of up to 100 million lines and runs, counted together, whatever their sizes and however deeply they nest.
+- `pieces` never panics on up to 100 million runs, if no line is wider than 2^36.
+- `selection` and `line_at` never panic.
+- Past those limits, the only possible panic is the one that says a distance is too large. No loop runs forever, no index is out of range, and no number wraps around.
+
+Whenever a call returns, at any size:
+- Every run is placed once, with its own id, parent, ascent and descent, and lies inside its line.
+- Runs stand side by side from their line's `left`. A leaf has its own width, and a box or a line is exactly as wide as its contents. No run passes the sides of its box, or overlaps another that's directly in the same box or line.
 - Lines never overlap. Each starts right after the gap, or with a grid, as soon as its baseline can be on the grid.
 - A `:baseline` run has exactly its parent's baseline, and a run with any other rule in the table is where that rule puts it.
-- A line is exactly as tall as its tallest tied run (with its contents), or as the untied runs and the font combined, whichever is more.
-- Among the pieces that share an id, only the first is marked as the start and only the last as the end, and their offsets and whole width add up.
-- A selection covers just what's between its carets, at the lines' full height, with no stripes or overlaps. `line_at` finds the right line.
+- A line is exactly as tall as its tallest tied run (with its contents), or as the untied runs and the font combined, whichever is more. If a tied run enlarges it, the text stays by the tallest one's edge, and by the top if a top and a bottom run are equally tall.
+- There's one piece for each placed run, in order, with that run's id, line, bounds and baseline. Among the pieces that share an id, only the first is marked as the start and only the last as the end, and their offsets and whole width add up.
+- A selection covers just what's between its carets, at the lines' full height, with no stripes or overlaps. Equal carets give a cursor at their x, or at the nearest end of the line. A selection is refused only if a caret's line doesn't exist. `line_at` finds the right line.
+
+The claims are at the top of `lay_out`, `pieces`, `selection` and `line_at`, and under `Layout`. `stet prove --list-claims` prints them.
 
 ## What's only tested
-- Where runs go from left to right, and which edge the text stays by when a tied run enlarges its line. Whole layouts are compared with a separate model, on generated paragraphs and on 81,000 small lines.
-- That each piece has its run's id, line and position.
-- Size. A million runs take about 0.15 s to lay out, whether they're side by side, on a line each, or nested a million deep.
+- The ranges of the four kinds of number. The proofs hold for whatever the types accept, and tests try both ends of each.
+- The default values, `Run.leaf`, `Run.box`, and what `Rect.width` and `Rect.height` return.
+- The x of a selection's rectangle that has no width and isn't a cursor. It's only proved to be within its line.
+- Speed. A million runs take about 0.15 s to lay out, whether they're side by side, on a line each, or nested a million deep.
 
-Overflow and indexes are checked at run time. It would take hundreds of millions of the largest runs to overflow a position, and that would panic.
+As a check on the claims themselves, whole layouts are also compared with a separate model: on generated paragraphs, on 81,000 small lines, and on boxes nested 40 deep.
+
+## What's checked at run time
+- Passing a number that's outside its range panics.
+- A distance that grows too large panics. That's the one call of `panic` that `stet add` reports. It takes over a hundred million of the largest runs, with two exceptions. Nested boxes that share an id each add their width to `whole_width`, so 65,536 of them around 32,768 of the widest leaves overflow it. And a Rect that you make yourself can be too large to measure.

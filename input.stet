@@ -2,7 +2,7 @@
 
 part of baselines
 
-// These ranges leave so much of an Int unused that it would take hundreds of millions of the
+// These ranges leave so much of an Int unused that it would take over a hundred million of the
 // largest runs to overflow a position.
 pub type Length = Int where 0 <= it <= 1 << 32
 pub type Step = Int where 1 <= it <= 1 << 32
