@@ -42,6 +42,12 @@ test "a caret in a line that doesn't exist is refused" {
   expect "{NoSuchLine { line: 4 }}" == "the layout has no line at index 4"
 }
 
+test "a caret that's moved up from the first line is refused" {
+  layout = paragraph()
+  first = layout.line_at(0) else panic("the paragraph has lines")
+  expect layout.selection(caret(first, 30), caret(first - 1, 30)) fails NoSuchLine { line: -1 }
+}
+
 test "every y belongs to a line, unless there are none" {
   layout = paragraph()
   expect [-99, 0, 15, 18, 19, 55, 56, 75, 999].map(y => layout.line_at(y))
