@@ -48,6 +48,17 @@ test "a caret that's moved up from the first line is refused" {
   expect layout.selection(caret(first, 30), caret(first - 1, 30)) fails NoSuchLine { line: -1 }
 }
 
+// These are plain Ints, since a generated Caret would only have what its type accepts.
+test "any numbers give a selection, or name a missing line" (a: (Int, Int), b: (Int, Int)) {
+  missing = [a.0, b.0].filter(line => line is not 0..=3)
+  rects = paragraph().selection(caret(a.0, a.1), caret(b.0, b.1)) catch e {
+    expect e.line == missing.max()
+    return
+  }
+
+  expect missing.is_empty() and rects.size == (a.0 - b.0).abs() + 1
+}
+
 test "every y belongs to a line, unless there are none" {
   layout = paragraph()
   expect [-99, 0, 15, 18, 19, 55, 56, 75, 999].map(y => layout.line_at(y))
