@@ -23,4 +23,5 @@
 - An empty box still needs room for its own height.
 - Only a line's own baseline snaps to the grid. Shifted and tied runs keep their places within the line.
 - A selection gives a rectangle with no width for a line in which nothing is selected, such as an empty one.
+- If neither caret's line exists, NoSuchLine names the later one.
 - For selecting and pointing, a gap between lines belongs to the line above it.

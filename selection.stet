@@ -3,9 +3,9 @@
 part of baselines
 
 // A place in a line. The package doesn't know where letters are, so the caller gives an x.
-pub data Caret { line: Size, x: Int }
+pub data Caret { line: Int, x: Int }
 
-pub data NoSuchLine { line: Size }
+pub data NoSuchLine { line: Int }
 
 NoSuchLine is Shown {
   fn text(self) -> Text { "the layout has no line at index {@line}" }
@@ -19,8 +19,11 @@ pub fn Layout.selection(self, a: Caret, b: Caret) -> List<Rect> fails NoSuchLine
   spec last = max(a.line, b.line)
 
   claim never panics
-  claim fails == (last >= @lines.size)
-  claim if last >= @lines.size { fails NoSuchLine { line } and line == last }
+  claim fails == (first < 0 or last >= @lines.size)
+  claim if fails {
+    fails NoSuchLine { line } and line == if 0 <= last < @lines.size { first } else { last }
+  }
+
   claim if succeeds { result.size == last - first + 1 }
 
   // No stripe shows between two rectangles, and nothing is painted twice.
@@ -42,7 +45,8 @@ pub fn Layout.selection(self, a: Caret, b: Caret) -> List<Rect> fails NoSuchLine
   }
 
   (start, end) = if (a.line, a.x) <= (b.line, b.x) { (a, b) } else { (b, a) }
-  if end.line >= @lines.size { fail NoSuchLine { line: end.line } }
+  if end.line < 0 or end.line >= @lines.size { fail NoSuchLine { line: end.line } }
+  if start.line < 0 { fail NoSuchLine { line: start.line } }
 
   var rects = List<Rect>()
   for at in start.line..=end.line {
