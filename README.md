@@ -99,14 +99,13 @@ Whenever a call returns, at any size:
 - A `:baseline` run has exactly its parent's baseline, and a run with any other rule in the table is where that rule puts it.
 - A line is exactly as tall as its tallest tied run (with its contents), or as the untied runs and the font combined, whichever is more. If a tied run enlarges it, the text stays by the tallest one's edge, and by the top if a top and a bottom run are equally tall.
 - There's one piece for each placed run, in order, with that run's id, line, bounds and baseline. Among the pieces that share an id, only the first is marked as the start and only the last as the end, and their offsets and whole width add up.
-- A selection covers just what's between its carets, at the lines' full height, with no stripes or overlaps. Equal carets give a cursor at their x, or at the nearest end of the line. A selection is refused only if a caret's line doesn't exist. `line_at` finds the right line.
+- A selection covers just what's between its carets, at the lines' full height, with no stripes or overlaps. It starts and ends at each caret's x, or at the nearest end of that caret's line, even where it has no width, as a cursor has none. A selection is refused only if a caret's line doesn't exist. `line_at` finds the right line.
 
 The claims are at the top of `lay_out`, `pieces`, `selection` and `line_at`, and under `Layout`. `stet prove --list-claims` prints them.
 
 ## What's only tested
 - The ranges of the four kinds of number. The proofs hold for whatever the types accept, and tests try both ends of each.
 - The default values, `Run.leaf`, `Run.box`, and what `Rect.width` and `Rect.height` return.
-- The x of a selection's rectangle that has no width and isn't a cursor. It's only proved to be within its line.
 - Speed. A million runs take about 0.15 s to lay out, whether they're side by side, on a line each, or nested a million deep.
 
 As a check on the claims themselves, whole layouts are also compared with a separate model: on generated paragraphs, on 81,000 small lines, and on boxes nested 40 deep.

@@ -38,10 +38,12 @@ pub fn Layout.selection(self, a: Caret, b: Caret) -> List<Rect> fails NoSuchLine
     }
   }
 
-  // A cursor covers nothing wherever it is, so the claim above doesn't place it.
-  claim if succeeds and a == b {
-    line = @lines[a.line].bounds
-    result[0].left == max(line.left, min(a.x, line.right))
+  // A rectangle with no width, such as a cursor, covers nothing wherever it is, so the claim above
+  // doesn't place it.
+  claim if succeeds {
+    (earlier, later) = if is_past(b.line, b.x, a) { (a, b) } else { (b, a) }
+    result[0].left == nearest_x(earlier.x, @lines[first].bounds)
+      and result[result.size - 1].right == nearest_x(later.x, @lines[last].bounds)
   }
 
   (start, end) = if (a.line, a.x) <= (b.line, b.x) { (a, b) } else { (b, a) }
@@ -78,6 +80,8 @@ spec fn is_highlight(rect: Rect, line: Rect, index: Int, a: Caret, b: Caret) -> 
 spec fn is_past(line: Int, x: Int, caret: Caret) -> Bool {
   line > caret.line or (line == caret.line and x >= caret.x)
 }
+
+spec fn nearest_x(x: Int, line: Rect) -> Int { max(line.left, min(x, line.right)) }
 
 // Returns the index of the line that a pointer at y is in, or none if there are no lines. A gap
 // belongs to the line above it, and the first and last lines extend forever.

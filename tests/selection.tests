@@ -32,6 +32,11 @@ test "a selection stops at the ends of a line" {
     == [rect(100, 0, 100, 19), rect(0, 19, 0, 52)]
 }
 
+test "two carets that are past the same end of a line select nothing, at that end" {
+  expect paragraph().selection(caret(0, 200), caret(0, 300)) == [rect(100, 0, 100, 15)]
+  expect paragraph().selection(caret(0, 10), caret(0, 5)) == [rect(20, 0, 20, 15)]
+}
+
 test "equal carets give a cursor" {
   expect paragraph().selection(caret(3, 7), caret(3, 7)) == [rect(7, 75, 7, 90)]
 }
