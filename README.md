@@ -90,6 +90,7 @@ Every call returns, as long as memory lasts and no distance overflows:
 - `lay_out` never panics on a paragraph of up to 100 million lines and runs, counted together, whatever their sizes and however deeply they nest.
 - `pieces` never panics on up to 100 million runs, if no line is wider than 2^36.
 - `selection` and `line_at` never panic.
+- `Rect.width` and `Rect.height` return the exact distance between two sides, whenever it fits an Int.
 - Past those limits, the only possible panic is the one that says a distance is too large. No loop runs forever, no index is out of range, and no number wraps around.
 
 Whenever a call returns, at any size:
@@ -105,7 +106,7 @@ The claims are at the top of `lay_out`, `pieces`, `selection` and `line_at`, and
 
 ## What's only tested
 - The ranges of the four kinds of number. The proofs hold for whatever the types accept, and tests try both ends of each.
-- The default values, `Run.leaf`, `Run.box`, and what `Rect.width` and `Rect.height` return.
+- The default values, `Run.leaf` and `Run.box`.
 - Speed. A million runs take about 0.15 s to lay out, whether they're side by side, on a line each, or nested a million deep.
 
 As a check on the claims themselves, whole layouts are also compared with a separate model: on generated paragraphs, on 81,000 small lines, and on boxes nested 40 deep.

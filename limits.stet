@@ -21,6 +21,8 @@ const safe_width = 1 << 36
 // This is the package's only panic.
 fn too_large() -> never { panic("a distance in this layout is too large for an Int") }
 
+spec fn fits_int(distance: Int) -> Bool { Int.min_value() <= distance <= Int.max_value() }
+
 spec fn lines_and_runs(lines: [Line]) -> Int { lines.sum(line => 1 + run_count(line.runs)) }
 
 spec fn has_safe_pieces(lines: [PlacedLine]) -> Bool {

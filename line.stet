@@ -4,8 +4,19 @@ part of baselines
 
 pub data Rect { left: Int, top: Int, right: Int, bottom: Int }
 
-pub fn Rect.width(self) -> Int { @right.checked_sub(@left) else too_large() }
-pub fn Rect.height(self) -> Int { @bottom.checked_sub(@top) else too_large() }
+pub fn Rect.width(self) -> Int {
+  claim result == @right - @left
+  claim if fits_int(@right - @left) { too_large never called }
+
+  @right.checked_sub(@left) else too_large()
+}
+
+pub fn Rect.height(self) -> Int {
+  claim result == @bottom - @top
+  claim if fits_int(@bottom - @top) { too_large never called }
+
+  @bottom.checked_sub(@top) else too_large()
+}
 
 pub data PlacedRun {
   id: Int,
