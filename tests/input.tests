@@ -1,0 +1,33 @@
+// The claims start from finished values, and generated inputs only have what their types accept.
+// So these tests check that each number a caller may give gets into a run unchanged.
+
+import baselines { Align, Grid, Line, Metrics, Options, Run }
+import ./helpers { body, one_line, rect }
+
+test "a field or argument that's left out has its default" {
+  expect Metrics { ascent: 1 } == Metrics { ascent: 1, descent: 0, x_height: none }
+  expect Options {} == Options { top: 0, gap: 0, grid: none }
+  expect Grid { step: 1 } == Grid { step: 1, origin: 0 }
+  expect Line { runs: [] } == Line { runs: [], left: 0 }
+
+  by_hand = Run { id: 1, metrics: body, content: :leaf(5) }
+  expect [by_hand, Run.leaf(1, body, 5), Run.box(1, body, [])].all(run => run.align is :baseline)
+}
+
+test "Run.leaf and Run.box keep all that they're given" (run: Run) {
+  rebuilt = match run.content {
+    :leaf(width) => Run.leaf(run.id, run.metrics, width, run.align)
+    :box(runs) => Run.box(run.id, run.metrics, runs, run.align)
+  }
+
+  expect rebuilt == run
+}
+
+test "a run may have any id, and the smallest or largest of every size" {
+  id = each(Int.min_value(), Int.max_value())
+  size = each(0, 1 << 32)
+  metrics = Metrics { ascent: size, descent: size, x_height: size }
+  line = one_line([Run.box(id, metrics, [Run.leaf(-1 - id, metrics, size)])])
+  bounds = rect(0, line.baseline - size, size, line.baseline + size)
+  expect line.runs.map(run => (run.id, run.bounds)) == [(id, bounds), (-1 - id, bounds)]
+}
