@@ -1,11 +1,11 @@
 # Notes
 
 ## Open questions about the spec
-- **What is "the rest combined" when several items are tied to a line's edges?** They stand side by side, so their heights aren't added. A line is as tall as the tallest of its tied items, or as everything on its own baseline taken together, whichever is more.
+- **What is "the rest combined" when several items are tied to a line's edges?** They stand side by side, so their heights aren't added. A line is as tall as the tallest of its tied items, or as everything on its own baseline taken together, whichever is more. Adding them can't meet the spec: beside text that's 15 tall and a tied item of 10, one of 20 could neither enlarge the line nor fit in it.
 - **Where does the text go when a top item and a bottom item are both taller than it?** It stays at the edge that the taller one is tied to, and at the top if they're equal. So the shorter one moves nothing.
 - **Does snapping to a grid make a line taller?** No. It moves the whole line down, and the slack is a gap between lines.
 - **Does a box's background grow to cover taller runs inside it?** No. It covers the box's own reach, as in CSS.
-- **What should `pieces` do with a box that's inside another with the same id?** Different runs should have different ids, but nothing refuses it. They count as parts of one run, so their widths are added, and enough of them overflow `whole_width` and panic.
+- **What should `pieces` do with a run that's inside a box with the same id?** Different runs should have different ids, but nothing refuses it. They count as parts of one run. So a box that's 50 wide, around a leaf of 30 with its id, gets a `whole_width` of 80, and the leaf gets its end. Enough of them overflow `whole_width` and panic. The alternatives are for `pieces` to fail, or to count only the outermost.
 
 ## Rules that must always hold
 1. Nothing sticks out of its line.

@@ -72,6 +72,8 @@ Distances are whole numbers of a unit that you choose, such as 1/64 of a pixel, 
 | `layout.selection(a, b)` | A rectangle for each line between two carets. It fails with NoSuchLine if a caret's line doesn't exist. |
 | `layout.line_at(y)` | The index of the line under a pointer. |
 
+Give each run its own id, even a box and the text that's inside it. `pieces` takes any runs that share an id to be parts of one run, which follow one another, and nothing checks that they do.
+
 A run's parent is the box that it's in, or else the paragraph's font.
 
 | `align` | Where the run goes |
@@ -81,7 +83,7 @@ A run's parent is the box that it's in, or else the paragraph's font.
 | `:superscript`, `:subscript` | Up by a third of its parent's height, or down by a fifth. Use `:raise` for a font's own numbers |
 | `:middle` | Centered on its parent's lowercase letters, whose height is `x_height`, or else half the ascent |
 | `:text_top`, `:text_bottom` | Level with its parent's top or bottom |
-| `:top`, `:bottom` | Tied to the line's top or bottom, together with what's inside it |
+| `:top`, `:bottom` | Tied to the line's top or bottom, together with what's inside it. A tied run inside it goes to its own edge |
 
 Runs are set from left to right, so put right-to-left text in visual order first. To pad a box, put a blank leaf at its start or end.
 
@@ -98,7 +100,7 @@ Whenever a call returns, at any size:
 - Runs stand side by side from their line's `left`. A leaf has its own width, and a box or a line is exactly as wide as its contents. No run passes the sides of its box, or overlaps another that's directly in the same box or line.
 - Lines never overlap. Each starts right after the gap, or with a grid, as soon as its baseline can be on the grid.
 - A `:baseline` run has exactly its parent's baseline, and a run with any other rule in the table is where that rule puts it.
-- A line is exactly as tall as its tallest tied run (with its contents), or as the untied runs and the font combined, whichever is more. If a tied run enlarges it, the text stays by the tallest one's edge, and by the top if a top and a bottom run are equally tall.
+- A line is exactly as tall as its tallest tied run (with the contents that move with it), or as the font and all the other runs combined, whichever is more. If a tied run enlarges it, the text stays by the tallest one's edge, and by the top if a top and a bottom run are equally tall.
 - There's one piece for each placed run, in order, with that run's id, line, bounds and baseline. Among the pieces that share an id, only the first is marked as the start and only the last as the end, and their offsets and whole width add up.
 - A selection covers just what's between its carets, at the lines' full height, with no stripes or overlaps. It starts and ends at each caret's x, or at the nearest end of that caret's line, even where it has no width, as a cursor has none. A selection is refused only if a caret's line doesn't exist. `line_at` finds the right line.
 
