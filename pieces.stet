@@ -22,11 +22,22 @@ pub data Piece {
 // Runs that share an id are taken to be parts of one run.
 pub fn Layout.pieces(self) -> List<Piece> {
   claim never panics except [too_large]
-  claim if has_safe_pieces(@lines) { too_large never called }
+  claim if @lines.sum(line => line.runs.size) <= safe_count { too_large never called }
   claim result.size == @lines.sum(line => line.runs.size)
   claim result.map(part_of) == parts_in(@lines)
   claim every at, piece in result {
     starts_right(piece, result, at) and ends_right(piece, result, at)
+  }
+
+  // Whichever runs count as parts, no border is lost or doubled, no gradient runs out, and no
+  // stretch of a line has two places in one run.
+  claim every piece in result { has_both_ends(result, piece.id) }
+  claim every piece in result {
+    0 <= piece.offset and piece.offset + width_of_rect(piece.bounds) <= piece.whole_width
+  }
+
+  claim every at, piece in result {
+    every earlier in 0..at { agree_where_they_overlap(result[earlier], piece) }
   }
 
   var pieces = List<Piece>()
@@ -137,4 +148,18 @@ spec fn starts_right(piece: Piece, parts: [Piece], at: Int) -> Bool {
 spec fn ends_right(piece: Piece, parts: [Piece], at: Int) -> Bool {
   piece.is_last == not has_id(parts, piece.id, at + 1, parts.size)
     and piece.whole_width == width_of(parts, piece.id)
+}
+
+spec fn width_of_rect(bounds: Rect) -> Int { bounds.right - bounds.left }
+
+spec fn has_both_ends(pieces: [Piece], id: Int) -> Bool {
+  pieces.count(piece => piece.id == id and piece.is_first) == 1
+    and pieces.count(piece => piece.id == id and piece.is_last) == 1
+}
+
+// Whether two pieces of a run, if they share a stretch of a line, put it equally far along the run.
+spec fn agree_where_they_overlap(a: Piece, b: Piece) -> Bool {
+  if a.id == b.id and a.line == b.line and b.bounds.left < a.bounds.right {
+    a.offset - a.bounds.left == b.offset - b.bounds.left
+  }
 }

@@ -1,0 +1,110 @@
+// Checks how pieces are linked, on paragraphs that have so few ids that they often share one. The
+// model is written from the rules, and works on the nested input.
+
+import baselines { Align, Line, Piece, Run, lay_out }
+import ./helpers { body }
+
+type Id = Int where 0 <= it <= 2
+type Width = Int where 0 <= it <= 3
+
+// A paragraph is written as a list of these. A line's end closes any boxes that are still open.
+type Token = leaf(Id, Width) | open(Id, Align) | close | new_line(i8)
+
+fn read_runs(tokens: [Token], edit at: Int) -> List<Run> {
+  var runs = List<Run>()
+  while tokens.get(at) is some(token) and token is not :new_line(_) {
+    at += 1
+    match token {
+      :leaf(id, width) => runs.push(Run.leaf(id, body, width))
+      :open(id, align) => runs.push(Run.box(id, body, read_runs(tokens, edit at), align))
+      else => break
+    }
+  }
+
+  runs
+}
+
+fn read_lines(tokens: [Token]) -> List<Line> {
+  var lines: List<Line> = [Line { runs: [] }], at = 0
+  while tokens.get(at) is some(token) {
+    if token is :new_line(left) {
+      lines.push(Line { runs: [], left })
+      at += 1
+    }
+
+    lines[lines.size - 1].runs.append(read_runs(tokens, edit at))
+  }
+
+  lines
+}
+
+// `part` is the index of the outermost box with this run's id that it's in, or else its own.
+data Listed { id: Int, part: Int }
+
+fn list_runs(edit listed: List<Listed>, runs: [Run], boxes: [Listed]) {
+  for run in runs {
+    own = boxes.first_where(box => box.id == run.id) else Listed { id: run.id, part: listed.size }
+    listed.push(own)
+    if run.content is :box(inside) { list_runs(edit listed, inside, boxes + [own]) }
+  }
+}
+
+fn expect_model(lines: [Line], pieces: [Piece]) {
+  var listed = List<Listed>()
+  for line in lines { list_runs(edit listed, line.runs, []) }
+  expect pieces.map(piece => piece.id) == listed.map(run => run.id)
+
+  for at, piece in pieces {
+    own = listed[at].part
+    parts = Set.of(listed.filter(run => run.id == piece.id).map(run => run.part)).keys()
+    earlier = parts.filter(part => part < own).sum(part => pieces[part].bounds.width())
+    expect piece.is_first == (at == parts.min()) and piece.is_last == (at == parts.max())
+    expect piece.offset == earlier + piece.bounds.left - pieces[own].bounds.left
+    expect piece.whole_width == parts.sum(part => pieces[part].bounds.width())
+  }
+}
+
+// This doesn't know which runs are parts. It paints each id's pieces, and counts what's covered.
+fn expect_no_harm(pieces: [Piece]) {
+  for _, run in pieces.group_by(piece => piece.id) {
+    var painted = Set<(Int, Int)>()
+    for piece in run {
+      for x in piece.bounds.left..piece.bounds.right { painted.add((piece.line, x)) }
+    }
+
+    expect run.count(piece => piece.is_first) == 1 and run.count(piece => piece.is_last) == 1
+    for piece in run {
+      expect piece.whole_width == painted.size
+      expect 0 <= piece.offset <= piece.whole_width - piece.bounds.width()
+    }
+  }
+}
+
+test "a whole width is just what its id's pieces cover" (tokens: List<Token>) {
+  expect_no_harm(lay_out(read_lines(tokens), body).pieces())
+}
+
+test "pieces are linked as in the model" (tokens: List<Token>) {
+  lines = read_lines(tokens)
+  expect_model(lines, lay_out(lines, body).pieces())
+}
+
+const alphabet: List<Token> = [
+  :leaf(0, 0),
+  :leaf(0, 1),
+  :leaf(1, 2),
+  :open(0, :baseline),
+  :open(1, :top),
+  :close,
+  :new_line(-1),
+]
+
+test "every paragraph of six tokens is linked as in the model, and does no harm" {
+  for number in 0..alphabet.size.pow(6) {
+    tokens = List.filled_by(6, at => alphabet[number / alphabet.size.pow(at) % alphabet.size])
+    lines = read_lines(tokens)
+    pieces = lay_out(lines, body).pieces()
+    expect_model(lines, pieces)
+    expect_no_harm(pieces)
+  }
+}
