@@ -72,7 +72,10 @@ Distances are whole numbers of a unit that you choose, such as 1/64 of a pixel, 
 | `layout.selection(a, b)` | A rectangle for each line between two carets. It fails with NoSuchLine if a caret's line doesn't exist. |
 | `layout.line_at(y)` | The index of the line under a pointer. |
 
-Give each run its own id, even a box and the text that's inside it. `pieces` takes any runs that share an id to be parts of one run, which follow one another, and nothing checks that they do.
+`pieces` links the runs that share an id, so a link's box and the words inside it can all have the link's id:
+- A run is an *inner* run if some box around it, at any depth, has its id. That's so whatever its alignment, and whatever other boxes lie between them. Every other run is a *part*.
+- Parts that share an id make up one whole run. The first is its start and the last is its end, and only their widths count toward `offset` and `whole_width`.
+- An inner run gets its piece too, with the same whole width, but it's never a start or an end. Its offset is that of the part with its id that it's inside, plus the distance from that part's left side to its own.
 
 A run's parent is the box that it's in, or else the paragraph's font.
 
@@ -115,4 +118,4 @@ As a check on the claims themselves, whole layouts are also compared with a sepa
 
 ## What's checked at run time
 - Passing a number that's outside its range panics.
-- A distance that grows too large panics. That's the one call of `panic` that `stet add` reports. It takes over a hundred million of the largest runs, with two exceptions. Nested boxes that share an id each add their width to `whole_width`, so 65,536 of them around 32,768 of the widest leaves overflow it. And a Rect that you make yourself can be too large to measure.
+- A distance that grows too large panics. That's the one call of `panic` that `stet add` reports. It takes over a hundred million of the largest runs, or a Rect that you make yourself and that's too large to measure.

@@ -8,7 +8,7 @@ pub module
 must only panic explicitly
 must terminate
 
-part input, limits, flatten, groups, line, pieces, selection, outline, rules
+part input, limits, flatten, groups, line, pieces, selection, outline, rules, links
 part proofs/flatten, proofs/groups, proofs/outline
 
 pub data Options {

@@ -44,7 +44,7 @@ pub type Content = leaf(Length) | box(List<Run>)
 
 pub data Run {
   // The caller's own number for the run, which is handed back with its position. The parts of a run
-  // that crosses lines share one, and different runs should have different ones.
+  // that crosses lines share one, and a box may share its own with runs inside it.
   id: Int,
   metrics: Metrics,
   content: Content,

@@ -14,20 +14,9 @@ type LineTop = Int where -(1 << 60) <= it <= 1 << 62
 // A paragraph is proved not to overflow if it has at most this many lines and runs, taken together.
 const safe_count = 100_000_000
 
-// Nor do its pieces, if its lines are at most this wide. Nested boxes that share an id each count
-// the same leaves again, so the number of runs isn't enough to bound their whole width.
-const safe_width = 1 << 36
-
 // This is the package's only panic.
 fn too_large() -> never { panic("a distance in this layout is too large for an Int") }
 
 spec fn fits_int(distance: Int) -> Bool { Int.min_value() <= distance <= Int.max_value() }
 
 spec fn lines_and_runs(lines: [Line]) -> Int { lines.sum(line => 1 + run_count(line.runs)) }
-
-spec fn has_safe_pieces(lines: [PlacedLine]) -> Bool {
-  lines.sum(line => line.runs.size) <= safe_count
-    and every line in lines { line.bounds.right - line.bounds.left <= safe_width }
-}
-
-spec fn has_safe_width(bounds: Rect) -> Bool { 0 <= bounds.right - bounds.left <= safe_width }

@@ -1,4 +1,4 @@
-// Lays out a million of the largest runs in each of three shapes, to show that none of them
+// Lays out a million of the largest runs in each of five shapes, to show that none of them
 // overflows a position or the stack, or takes quadratic time.
 
 import baselines { Caret, Grid, Line, Metrics, Options, Run, lay_out }
@@ -25,6 +25,13 @@ fn check(name: Str, lines: [Line], expected_height: Int, whole_width: Int) {
   if layout.line_at(Int.max_value()) != last { panic("the last line wasn't found") }
 }
 
+// Returns a line of boxes within boxes, whose ids repeat after so many levels.
+fn nested(period: Int) -> Line {
+  var nest = Run.leaf(0, huge, largest)
+  for level in 1..count { nest = Run.box(level % period, huge, [nest]) }
+  Line { runs: [nest] }
+}
+
 fn main() {
   tied = List.filled_by(
     count,
@@ -38,4 +45,7 @@ fn main() {
   var nest = Run.leaf(0, huge, largest, :raise(largest))
   for id in 1..count { nest = Run.box(id, huge, [nest], :raise(largest)) }
   check("boxes within boxes", [Line { runs: [nest] }], (count + 2) * largest, largest)
+
+  check("boxes with one id", [nested(1)], 2 * largest, largest)
+  check("boxes far inside one with their id", [nested(count / 2)], 2 * largest, largest)
 }

@@ -58,16 +58,3 @@ test "a rectangle that's too large to measure panics, and doesn't wrap around" {
   expect panics(() => rect(-1, 0, most, 0).width())
   expect panics(() => rect(0, -1, 0, most).height())
 }
-
-// Returns the whole width of some nested boxes that share an id, around 2^15 of the widest leaves.
-fn shared_width(boxes: Int) -> Int {
-  var nest = Run.box(1, body, List.filled(1 << 15, Run.leaf(2, body, largest)))
-  for _ in 1..boxes { nest = Run.box(1, body, [nest]) }
-  lay_out([Line { runs: [nest] }], body).pieces()[0].whole_width
-}
-
-// Each box counts the same leaves again, so this takes far fewer runs than any other overflow.
-test "nested boxes that share an id panic once their whole width is too large for an Int" {
-  expect shared_width((1 << 16) - 1) == ((1 << 16) - 1) * (1 << 47)
-  expect panics(() => shared_width(1 << 16))
-}

@@ -89,6 +89,10 @@ test "pieces are linked as in the model" (tokens: List<Token>) {
   expect_model(lines, lay_out(lines, body).pieces())
 }
 
+test "they are at any size, with any ids" (lines: List<Line>) {
+  expect_model(lines, lay_out(lines, body).pieces())
+}
+
 const alphabet: List<Token> = [
   :leaf(0, 0),
   :leaf(0, 1),

@@ -1,4 +1,4 @@
-import baselines { Line, Piece, Run, lay_out }
+import baselines { Line, Piece, PlacedRun, Run, lay_out }
 import ./helpers { body, rect, text }
 
 const link = 1
@@ -40,6 +40,16 @@ test "a run carries on past an empty part, an empty line or another run" {
     == [(true, false, 0), (false, false, 0), (false, true, 10)]
 }
 
+fn is_inner(run: PlacedRun, runs: [PlacedRun]) -> Bool {
+  var parent = run.parent
+  while parent is some(box) {
+    if runs[box].id == run.id { return true }
+    parent = runs[box].parent
+  }
+
+  false
+}
+
 test "each piece agrees with a search of the others" (lines: List<Line>) {
   layout = lay_out(lines, body)
   pieces = layout.pieces()
@@ -52,9 +62,13 @@ test "each piece agrees with a search of the others" (lines: List<Line>) {
 
   expect pieces.map(piece => piece.line).is_sorted()
 
-  for at, piece in pieces {
-    earlier = runs[..at].filter(run => run.id == piece.id)
-    onward = runs[at..].filter(run => run.id == piece.id)
+  // The parts are linked as if the inner runs weren't there.
+  is_part = layout.lines.flat_map(line => line.runs.map(run => not is_inner(run, line.runs)))
+  part_indexes = List.filled_by(runs.size, at => at).filter(at => is_part[at])
+  parts = part_indexes.map(at => runs[at])
+  for at, piece in part_indexes.map(index => pieces[index]) {
+    earlier = parts[..at].filter(run => run.id == piece.id)
+    onward = parts[at..].filter(run => run.id == piece.id)
     expect piece.is_first == earlier.is_empty() and piece.is_last == (onward.size == 1)
     expect piece.offset == earlier.sum(run => run.bounds.right - run.bounds.left)
     expect piece.whole_width == piece.offset + onward.sum(run => run.bounds.right - run.bounds.left)
