@@ -24,6 +24,8 @@ pub data Options {
 pub type Layout { pub readonly lines: List<PlacedLine> }
   claim every line in @lines { holds_its_runs(line) }
   claim every line in @lines { never_collide(line.runs) }
+  claim every line in @lines { keeps_contents_together(line.runs) }
+  claim every line in @lines { has_possible_width(line) }
   claim never_overlap(@lines)
 
 // Works out how tall each line is, and where each run goes. `font` is the paragraph's own font.

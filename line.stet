@@ -36,6 +36,8 @@ fn place_line(line: Line, font: Metrics, free_from: LineTop, grid: Grid?) -> Pla
   claim result.bounds.bottom - result.bounds.top <= (run_count(line.runs) + 1) * (1 << 33)
   claim holds_its_runs(result)
   claim never_collide(result.runs)
+  claim keeps_contents_together(result.runs)
+  claim has_possible_width(result)
   claim is_first_fit(result, free_from, grid)
   claim spans_its_runs(result, line)
   claim is_aligned(result, entries_in(line), font)
@@ -44,6 +46,7 @@ fn place_line(line: Line, font: Metrics, free_from: LineTop, grid: Grid?) -> Pla
   claim stays_by_tallest(result, entries_in(line), font)
 
   proof outline_is_orderly(line.runs, -1, 0, line.left)
+  proof outline_keeps_contents_together(line.runs, -1, 0, line.left)
   Row { items, right } = flatten(line)
   var grouping = group_items(items, font)
   top_height = grouping.tallest(:top)

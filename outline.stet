@@ -17,7 +17,7 @@ spec fn run_count(runs: [Run]) -> Int {
 // A leaf has its own width, and a box is as wide as its contents.
 spec fn total_width(runs: [Run]) -> Int {
   decreases run_count(runs)
-  claim result >= 0
+  claim 0 <= result <= run_count(runs) * (1 << 32)
 
   first = runs.first() else return 0
   own = match first.content {

@@ -28,6 +28,20 @@ pub spec fn never_collide(runs: [PlacedRun]) -> Bool {
   }
 }
 
+// Whether each box's contents come right after it, with no other run among them.
+pub spec fn keeps_contents_together(runs: [PlacedRun]) -> Bool {
+  every at, run in runs {
+    if run.parent is some(box) {
+      box < at and every between in box + 1..at { (runs[between].parent else -1) >= box }
+    }
+  }
+}
+
+// Whether a line is no wider than it would be if all its runs were the widest leaves.
+spec fn has_possible_width(line: PlacedLine) -> Bool {
+  width_of(line.bounds) <= line.runs.size * (1 << 32)
+}
+
 pub spec fn never_overlap(lines: [PlacedLine]) -> Bool {
   every i in 0..lines.size {
     every j in 0..i { lines[j].bounds.bottom <= lines[i].bounds.top }
