@@ -3,16 +3,20 @@
 part of baselines
 
 // A placed run. `parent` is the index of its box among the whole paragraph's runs, or else -1.
-spec data Node { id: Int, line: Int, bounds: Rect, baseline: Int, parent: Int }
+// `along` is where it would begin if the lines were set end to end.
+spec data Node { id: Int, line: Int, bounds: Rect, baseline: Int, parent: Int, along: Int }
 
-// Lists the runs of one line, as they would be if the first had the index `start`.
-spec fn nodes_on(line: Int, runs: [PlacedRun], start: Int) -> [Node] {
-  runs.map(run => Node {
+// Lists the runs of a line that comes after some others.
+spec fn nodes_on(line: PlacedLine, earlier: [PlacedLine]) -> [Node] {
+  start = earlier.sum(each => each.runs.size)
+  length = earlier.sum(each => width_of(each.bounds))
+  line.runs.map(run => Node {
     id: run.id,
-    line,
+    line: earlier.size,
     bounds: run.bounds,
     baseline: run.baseline,
     parent: if run.parent is some(box) { start + box } else { -1 },
+    along: length + run.bounds.left - line.bounds.left,
   })
 }
 
@@ -21,8 +25,8 @@ spec fn nodes_in(lines: [PlacedLine]) -> [Node] {
   claim result.size == lines.sum(line => line.runs.size)
 
   last = lines.last() else return []
-  earlier = nodes_in(lines[..lines.size - 1])
-  earlier + nodes_on(lines.size - 1, last.runs, earlier.size)
+  earlier = lines[..lines.size - 1]
+  nodes_in(earlier) + nodes_on(last, earlier)
 }
 
 spec fn are_pieces_of(pieces: [Piece], runs: [Node]) -> Bool {
@@ -82,6 +86,12 @@ spec fn starts_right(piece: Piece, runs: [Node], at: Int) -> Bool {
 spec fn ends_right(piece: Piece, runs: [Node], at: Int) -> Bool {
   piece.is_last == (is_part(runs, at, piece.id) and not has_part(runs, piece.id, at + 1, runs.size))
     and piece.whole_width == width_before(runs, piece.id, runs.size)
+}
+
+spec fn are_linked(pieces: [Piece], runs: [Node]) -> Bool {
+  are_pieces_of(pieces, runs) and every at, piece in pieces {
+    starts_right(piece, runs, at) and ends_right(piece, runs, at)
+  }
 }
 
 spec fn has_both_ends(pieces: [Piece], id: Int) -> Bool {
