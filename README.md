@@ -93,7 +93,7 @@ Runs are set from left to right, so put right-to-left text in visual order first
 ## What's proved
 Every call returns, as long as memory lasts and no distance overflows:
 - `lay_out` never panics on a paragraph of up to 100 million lines and runs, counted together, whatever their sizes and however deeply they nest.
-- `pieces` never panics on up to 100 million runs, if no line is wider than 2^36.
+- `pieces` never panics on up to 100 million runs, whatever their ids and widths.
 - `selection` and `line_at` never panic.
 - `Rect.width` and `Rect.height` return the exact distance between two sides, whenever it fits an Int.
 - Past those limits, the only possible panic is the one that says a distance is too large. No loop runs forever, no index is out of range, and no number wraps around.
@@ -104,7 +104,8 @@ Whenever a call returns, at any size:
 - Lines never overlap. Each starts right after the gap, or with a grid, as soon as its baseline can be on the grid.
 - A `:baseline` run has exactly its parent's baseline, and a run with any other rule in the table is where that rule puts it.
 - A line is exactly as tall as its tallest tied run (with the contents that move with it), or as the font and all the other runs combined, whichever is more. If a tied run enlarges it, the text stays by the tallest one's edge, and by the top if a top and a bottom run are equally tall.
-- There's one piece for each placed run, in order, with that run's id, line, bounds and baseline. Among the pieces that share an id, only the first is marked as the start and only the last as the end, and their offsets and whole width add up.
+- There's one piece for each placed run, in order, with that run's id, line, bounds and baseline. Its ends, offset and whole width follow the rule above for parts and inner runs.
+- Each id has exactly one start and one end, and its whole width counts no stretch of a line twice. Every piece lies within its whole run: its offset is at least 0, and its offset plus its width is at most its whole width.
 - A selection covers just what's between its carets, at the lines' full height, with no stripes or overlaps. It starts and ends at each caret's x, or at the nearest end of that caret's line, even where it has no width, as a cursor has none. A selection is refused only if a caret's line doesn't exist. `line_at` finds the right line.
 
 The claims are at the top of `lay_out`, `pieces`, `selection` and `line_at`, and under `Layout`. `stet prove --list-claims` prints them.
@@ -112,9 +113,9 @@ The claims are at the top of `lay_out`, `pieces`, `selection` and `line_at`, and
 ## What's only tested
 - The ranges of the four kinds of number. The proofs hold for whatever the types accept, and tests try both ends of each.
 - The default values, `Run.leaf` and `Run.box`.
-- Speed. A million runs take about 0.15 s to lay out, whether they're side by side, on a line each, or nested a million deep.
+- Speed. A million runs take about 0.15 s to lay out, whether they're side by side, on a line each, or nested a million deep. Their pieces take about as long again, whatever ids they share.
 
-As a check on the claims themselves, whole layouts are also compared with a separate model: on generated paragraphs, on 81,000 small lines, and on boxes nested 40 deep.
+As a check on the claims themselves, whole layouts are also compared with a separate model: on generated paragraphs, on 81,000 small lines, and on boxes nested 40 deep. Pieces have a model of their own, which is also tried on 117,000 small paragraphs whose runs share ids.
 
 ## What's checked at run time
 - Passing a number that's outside its range panics.

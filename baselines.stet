@@ -9,7 +9,7 @@ must only panic explicitly
 must terminate
 
 part input, limits, flatten, groups, line, pieces, selection, outline, rules, links
-part proofs/flatten, proofs/groups, proofs/outline, proofs/pieces
+part proofs/flatten, proofs/groups, proofs/outline, proofs/pieces, proofs/harm
 
 pub data Options {
   // Where the paragraph starts, such as the bottom of the one before it.

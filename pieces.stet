@@ -31,13 +31,20 @@ pub fn Layout.pieces(self) -> List<Piece> {
 
   // Whichever runs count as parts, no border is lost or doubled, no gradient runs out, and no
   // stretch of a line has two places in one run.
-  claim every piece in result { has_both_ends(result, piece.id) }
-  claim every piece in result {
+  claim every at, piece in result { has_both_ends(result, piece.id) } by {
+    has_one_of_each_end(result, runs, at)
+  }
+
+  claim every at, piece in result {
     0 <= piece.offset and piece.offset + width_of(piece.bounds) <= piece.whole_width
+  } by {
+    is_within_its_run(result, runs, at)
   }
 
   claim every at, piece in result {
     every earlier in 0..at { agree_where_they_overlap(result[earlier], piece) }
+  } by {
+    overlaps_agree(result, runs, at, earlier)
   }
 
   var pieces = List<Piece>(), parents = List<Size?>()

@@ -30,6 +30,15 @@ spec fn is_between_sides(run: Node, box: Node) -> Bool {
     and run.along - run.bounds.left == box.along - box.bounds.left
 }
 
+// Whether the runs of a line are all moved equally far, when the lines are set end to end.
+spec fn are_end_to_end(runs: [Node]) -> Bool {
+  every a in runs {
+    every b in runs {
+      if a.line == b.line { a.along - a.bounds.left == b.along - b.bounds.left }
+    }
+  }
+}
+
 proof fn nodes_are_orderly(lines: [PlacedLine]) {
   decreases lines.size
   require every line in lines {
@@ -46,11 +55,7 @@ proof fn nodes_are_orderly(lines: [PlacedLine]) {
   claim every run in runs { run.line < lines.size and end_of(run) <= length }
   claim is_nested(runs)
   claim is_orderly(runs)
-  claim every a in runs {
-    every b in runs {
-      if a.line == b.line { a.along - a.bounds.left == b.along - b.bounds.left }
-    }
-  }
+  claim are_end_to_end(runs)
 
   if not lines.is_empty() { nodes_are_orderly(lines[..lines.size - 1]) }
 }
