@@ -113,6 +113,7 @@ The claims are at the top of `lay_out`, `pieces`, `selection` and `line_at`, and
 ## What's only tested
 - The ranges of the four kinds of number. The proofs hold for whatever the types accept, and tests try both ends of each.
 - The default values, `Run.leaf` and `Run.box`.
+- That the limit in the claims is the 100 million given here.
 - Speed. A million runs take about 0.15 s to lay out, whether they're side by side, on a line each, or nested a million deep. Their pieces take about as long again, whatever ids they share.
 
 As a check on the claims themselves, whole layouts are also compared with a separate model: on generated paragraphs, on 81,000 small lines, and on boxes nested 40 deep. Pieces have a model of their own, which is also tried on 117,000 small paragraphs whose runs share ids.

@@ -45,6 +45,13 @@ test "every size can be the largest at once, at either end of the coordinates" {
   ]
 }
 
+test "a run may have 1,001 parts of the largest width on one line" {
+  runs = List.filled(1_001, Run.leaf(1, Metrics { ascent: 12, descent: 4 }, largest))
+  last = lay_out([Line { runs }], runs[0].metrics).pieces()[1_000]
+  expect last.is_last and not last.is_first
+  expect last.offset == 1_000 * largest and last.whole_width == 1_001 * largest
+}
+
 // Returns whether the work panicked.
 fn panics(work: concurrent fn() -> Int) -> Bool {
   sim.allow_panics(2)
