@@ -1,10 +1,7 @@
 # Notes
 
 ## Open questions about the spec
-- **What is "the rest combined" when several items are tied to a line's edges?** They stand side by side, so their heights aren't added. A line is as tall as the tallest of its tied items, or as everything on its own baseline taken together, whichever is more. Adding them can't meet the spec: beside text that's 15 tall and a tied item of 10, one of 20 could neither enlarge the line nor fit in it.
-- **Where does the text go when a top item and a bottom item are both taller than it?** It stays at the edge that the taller one is tied to, and at the top if they're equal. So the shorter one moves nothing.
-- **Does snapping to a grid make a line taller?** No. It moves the whole line down, and the slack is a gap between lines.
-- **Does a box's background grow to cover taller runs inside it?** No. It covers the box's own reach, as in CSS.
+None.
 
 ## Rules that must always hold
 1. Nothing sticks out of its line.
@@ -19,6 +16,10 @@
 10. Every piece lies within its whole run: its offset is at least 0, and its offset plus its width is at most its whole width.
 
 ## Other rules
+- Items that are tied to a line's edges stand side by side, so their heights aren't added. A line is as tall as the tallest of them, or as everything on its own baseline taken together, whichever is more.
+- If a top item and a bottom item are both taller than the text, it stays by the taller one's edge, and at the top if they're equal.
+- Snapping to a grid moves the whole line down, and doesn't make it taller. The slack is a gap between lines.
+- A box's background covers the box's own reach, as in CSS, even if runs inside it are taller.
 - A third, a fifth or a half of a parent's size is rounded down to a whole unit. A `:middle` run that can't be centered exactly is half a unit low.
 - An empty box still needs room for its own height.
 - Only a line's own baseline snaps to the grid. Shifted and tied runs keep their places within the line.
