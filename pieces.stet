@@ -89,6 +89,7 @@ fn last_inside(parents: [Size?], runs: ProofOnly<[Node]>) -> List<Size> {
 
   var last = List<Size>.filled_by(parents.size, at => at)
   for at, parent in reverse parents {
+    // Going backward, a run's entry is final by the time it's passed to its box.
     invariant are_passed_up(last, runs, at)
     invariant every box, end in last { end == box or is_within(runs, end, box) }
 

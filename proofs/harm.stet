@@ -7,9 +7,7 @@ proof fn has_one_part(runs: [Node], at: Int, part: Int) {
   require part == at or is_within(runs, at, part)
   claim part == part_from(runs, at, 0)
 
-  spec other = part_from(runs, at, 0)
   has_its_part(runs, at)
-  if part < other { between_is_within(runs, at, part, other) }
 }
 
 proof fn is_offset_from_its_part(pieces: [Piece], runs: [Node], at: Int) {
@@ -24,8 +22,6 @@ proof fn is_offset_from_its_part(pieces: [Piece], runs: [Node], at: Int) {
   has_its_part(runs, at)
   prove every box in 0..=at {
     if is_part(runs, box, runs[at].id) and (box == at or is_within(runs, at, box)) { box == part }
-  } by {
-    has_one_part(runs, at, box)
   }
 }
 
@@ -38,7 +34,6 @@ proof fn is_within_its_run(pieces: [Piece], runs: [Node], at: Int) {
   has_its_part(runs, at)
   is_offset_from_its_part(pieces, runs, at)
   if part < at { within_is_between_sides(runs, at, part) }
-  width_grows(runs, runs[at].id, 0, part)
   width_grows(runs, runs[at].id, part + 1, runs.size)
 }
 
@@ -56,7 +51,6 @@ proof fn overlaps_agree(pieces: [Piece], runs: [Node], at: Int, earlier: Int) {
     if part < earlier { within_is_transitive(runs, at, earlier, part) }
     has_one_part(runs, at, part)
     is_offset_from_its_part(pieces, runs, at)
-    is_offset_from_its_part(pieces, runs, earlier)
   }
 }
 
@@ -82,7 +76,6 @@ proof fn has_one_of_each_end(pieces: [Piece], runs: [Node], at: Int) {
   require is_nested(runs), are_linked(pieces, runs), 0 <= at < runs.size
   claim has_both_ends(pieces, pieces[at].id)
 
-  has_its_part(runs, at)
   counts_starts(pieces, runs, runs[at].id, runs.size)
   counts_ends(pieces, runs, runs[at].id, 0)
 }

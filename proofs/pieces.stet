@@ -99,8 +99,6 @@ proof fn outside_is_after(runs: [Node], at: Int, earlier: Int) {
   if runs[at].parent > earlier {
     outside_is_after(runs, runs[at].parent, earlier)
   } else if runs[earlier].parent != runs[at].parent {
-    prove runs[earlier].parent > runs[at].parent
-    prove not is_within(runs, runs[at].parent, runs[earlier].parent)
     outside_is_after(runs, at, runs[earlier].parent)
   }
 }
@@ -115,21 +113,6 @@ spec fn part_from(runs: [Node], at: Int, start: Int) -> Int {
   part_from(runs, at, start + 1)
 }
 
-proof fn part_from_is_first(runs: [Node], at: Int, start: Int) {
-  decreases max(at - start, 0)
-  require 0 <= start <= at < runs.size
-
-  spec part = part_from(runs, at, start)
-
-  claim start <= part <= at and runs[part].id == runs[at].id
-  claim part == at or is_within(runs, at, part)
-  claim every box in start..part {
-    not (runs[box].id == runs[at].id and is_within(runs, at, box))
-  }
-
-  if start < at { part_from_is_first(runs, at, start + 1) }
-}
-
 // Each run is a part, or is inside the latest part with its id.
 proof fn has_its_part(runs: [Node], at: Int) {
   require is_nested(runs), 0 <= at < runs.size
@@ -141,7 +124,6 @@ proof fn has_its_part(runs: [Node], at: Int) {
   claim is_part(runs, part, id)
   claim not has_part(runs, id, part + 1, at + 1)
 
-  part_from_is_first(runs, at, 0)
   prove every box in 0..part {
     if part < at and is_within(runs, part, box) { is_within(runs, at, box) }
   } by {
