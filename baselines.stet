@@ -38,6 +38,7 @@ pub fn lay_out(lines: [Line], font: Metrics, options: Options = Options {}) -> L
   claim is_stacked(result.lines, options)
   claim every at, line in lines { spans_its_runs(result.lines[at], line) }
   claim every at, line in lines { is_aligned(result.lines[at], entries_in(line), font) }
+  claim every at, line in lines { holds_its_rooms(result.lines[at], entries_in(line)) }
   claim every at, line in lines { keeps_its_ties(result.lines[at], entries_in(line), font) }
   claim every at, line in lines { is_tight(result.lines[at], entries_in(line), font) }
   claim every at, line in lines { stays_by_tallest(result.lines[at], entries_in(line), font) }

@@ -7,7 +7,7 @@ part of baselines
 
 type Edge = top | bottom
 
-// `above` and `below` are how far the group's runs reach from the baseline of its first member.
+// `above` and `below` are how far the group's rooms reach from the baseline of its first member.
 data Group { edge: Edge, above: Reach, below: Reach }
 
 // The index of an item's group, and how far the item's baseline is above that group's.
@@ -15,6 +15,15 @@ data Spot { group: Size, rise: Rise }
 
 // There is a spot for each item.
 data Grouping { groups: List<Group>, spots: List<Spot> }
+
+// How much of its line a run or the font takes up, above and below its own baseline.
+data Room { above: Reach, below: Reach }
+
+inline fn room_of(metrics: Metrics) -> Room {
+  leading = max((metrics.line_height else 0) - metrics.ascent - metrics.descent, 0)
+  upper = leading / 2
+  Room { above: metrics.ascent + upper, below: metrics.descent + leading - upper }
+}
 
 type Attachment = to_edge(Edge) | above_parent(Shift)
 
@@ -56,29 +65,30 @@ fn group_items(items: [Item], font: Metrics) -> Grouping {
     reaches_below(result.spots, items, font, index, group.below)
   }
 
-  var groups: List<Group> = [Group { edge: :top, above: font.ascent, below: font.descent }]
+  font_room = room_of(font)
+  var groups: List<Group> = [Group { edge: :top, above: font_room.above, below: font_room.below }]
   var spots = List<Spot>()
   for at, item in items {
     invariant spots.size == at and covers(groups, spots, items, font)
     invariant every spot in spots { spot.rise.abs() <= at * (1 << 32) }
 
-    own = item.metrics
+    room = room_of(item.metrics)
     (parent, parent_spot) = match item.parent {
       some(box) => (items[box].metrics, spots[box])
       none => (font, Spot { group: 0, rise: 0 })
     }
 
-    match attachment(item.align, own, parent) {
+    match attachment(item.align, item.metrics, parent) {
       :to_edge(edge) => {
         spots.push(Spot { group: groups.size, rise: 0 })
-        groups.push(Group { edge, above: own.ascent, below: own.descent })
+        groups.push(Group { edge, above: room.above, below: room.below })
       }
       :above_parent(shift) => {
         rise = Rise.of(parent_spot.rise + shift) else too_large()
         spots.push(Spot { group: parent_spot.group, rise })
         edit group = groups[parent_spot.group]
-        group.above = max(group.above, own.ascent + rise)
-        group.below = max(group.below, own.descent - rise)
+        group.above = max(group.above, room.above + rise)
+        group.below = max(group.below, room.below - rise)
       }
     }
   }

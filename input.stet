@@ -16,6 +16,9 @@ pub data Metrics {
   // The height of a lowercase x, for `:middle` runs inside this one. If it's none, half the ascent
   // is used.
   x_height: Length? = none,
+  // The least height to take up in a line. What it adds to the ascent and descent is the leading,
+  // which is shared between above and below. The runs inside this one don't inherit it.
+  line_height: Length? = none,
 }
 
 // Where a run goes. Its parent is the box that it's directly inside, or else the paragraph's font

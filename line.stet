@@ -41,6 +41,7 @@ fn place_line(line: Line, font: Metrics, free_from: LineTop, grid: Grid?) -> Pla
   claim is_first_fit(result, free_from, grid)
   claim spans_its_runs(result, line)
   claim is_aligned(result, entries_in(line), font)
+  claim holds_its_rooms(result, entries_in(line))
   claim keeps_its_ties(result, entries_in(line), font)
   claim is_tight(result, entries_in(line), font)
   claim stays_by_tallest(result, entries_in(line), font)

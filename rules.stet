@@ -123,17 +123,46 @@ spec fn group_of(items: [Entry], at: Int) -> Int {
   if 0 <= item.parent < at { group_of(items, item.parent) } else { 0 }
 }
 
-// Whether something in a group is right at the line's top. The paragraph's font is in group 0.
+spec fn leading_of(metrics: Metrics) -> Int {
+  line_height = metrics.line_height else return 0
+  max(line_height - (metrics.ascent + metrics.descent), 0)
+}
+
+spec fn room_above(metrics: Metrics) -> Int { metrics.ascent + leading_of(metrics) / 2 }
+
+spec fn room_below(metrics: Metrics) -> Int {
+  metrics.descent + leading_of(metrics) - leading_of(metrics) / 2
+}
+
+spec fn room_top(run: PlacedRun, item: Entry) -> Int { run.baseline - room_above(item.metrics) }
+
+spec fn room_bottom(run: PlacedRun, item: Entry) -> Int { run.baseline + room_below(item.metrics) }
+
+// Whether every run's room lies between two heights.
+spec fn are_rooms_between(runs: [PlacedRun], items: [Entry], top: Int, bottom: Int) -> Bool {
+  runs.size == items.size and every at, run in runs {
+    top <= room_top(run, items[at]) and room_bottom(run, items[at]) <= bottom
+  }
+}
+
+spec fn holds_its_rooms(line: PlacedLine, items: [Entry]) -> Bool {
+  are_rooms_between(line.runs, items, line.bounds.top, line.bounds.bottom)
+}
+
+// Whether some room in a group is right at the line's top. The paragraph's font is in group 0.
 spec fn touches_top(line: PlacedLine, items: [Entry], font: Metrics, group: Int) -> Bool {
-  (group == 0 and line.baseline - font.ascent == line.bounds.top) or any at, run in line.runs {
-    group_of(items, at) == group and run.bounds.top == line.bounds.top
+  (group == 0 and line.baseline - room_above(font) == line.bounds.top) or any at, run in line.runs {
+    at < items.size and group_of(items, at) == group and room_top(run, items[at]) == line.bounds.top
   }
 }
 
 spec fn touches_bottom(line: PlacedLine, items: [Entry], font: Metrics, group: Int) -> Bool {
-  (group == 0 and line.baseline + font.descent == line.bounds.bottom) or any at, run in line.runs {
-    group_of(items, at) == group and run.bounds.bottom == line.bounds.bottom
-  }
+  (group == 0 and line.baseline + room_below(font) == line.bounds.bottom)
+    or any at, run in line.runs {
+      at < items.size
+        and group_of(items, at) == group
+        and room_bottom(run, items[at]) == line.bounds.bottom
+    }
 }
 
 spec fn keeps_its_ties(line: PlacedLine, items: [Entry], font: Metrics) -> Bool {
@@ -147,8 +176,8 @@ spec fn keeps_its_ties(line: PlacedLine, items: [Entry], font: Metrics) -> Bool 
 // everything fits, the line is then exactly as tall as its tallest group. So it's taller than
 // group 0 only if some tied item is.
 spec fn is_tight(line: PlacedLine, items: [Entry], font: Metrics) -> Bool {
-  line.bounds.top <= line.baseline - font.ascent
-    and line.baseline + font.descent <= line.bounds.bottom
+  line.bounds.top <= line.baseline - room_above(font)
+    and line.baseline + room_below(font) <= line.bounds.bottom
     and any group in 0..=items.count(is_tied) {
       touches_top(line, items, font, group) and touches_bottom(line, items, font, group)
     }

@@ -6,12 +6,12 @@ part of baselines
 spec fn covers(groups: [Group], spots: [Spot], items: [Item], font: Metrics) -> Bool {
   groups.size > 0
     and spots.size <= items.size
-    and groups[0].above >= font.ascent
-    and groups[0].below >= font.descent
+    and groups[0].above >= room_above(font)
+    and groups[0].below >= room_below(font)
     and every at, spot in spots {
       spot.group < groups.size
-        and groups[spot.group].above >= items[at].metrics.ascent + spot.rise
-        and groups[spot.group].below >= items[at].metrics.descent - spot.rise
+        and groups[spot.group].above >= room_above(items[at].metrics) + spot.rise
+        and groups[spot.group].below >= room_below(items[at].metrics) - spot.rise
     }
 }
 
@@ -59,13 +59,13 @@ spec fn has_leaders(groups: [Group], spots: [Spot], items: [Item]) -> Bool {
 
 // Whether some member of a group reaches exactly this far.
 spec fn reaches_above(spots: [Spot], items: [Item], font: Metrics, group: Int, above: Int) -> Bool {
-  (group == 0 and above == font.ascent) or any at, spot in spots {
-    spot.group == group and above == items[at].metrics.ascent + spot.rise
+  (group == 0 and above == room_above(font)) or any at, spot in spots {
+    spot.group == group and above == room_above(items[at].metrics) + spot.rise
   }
 }
 
 spec fn reaches_below(spots: [Spot], items: [Item], font: Metrics, group: Int, below: Int) -> Bool {
-  (group == 0 and below == font.descent) or any at, spot in spots {
-    spot.group == group and below == items[at].metrics.descent - spot.rise
+  (group == 0 and below == room_below(font)) or any at, spot in spots {
+    spot.group == group and below == room_below(items[at].metrics) - spot.rise
   }
 }

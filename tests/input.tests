@@ -5,7 +5,8 @@ import baselines { Align, Grid, Line, Metrics, Options, Run }
 import ./helpers { body, one_line, rect }
 
 test "a field or argument that's left out has its default" {
-  expect Metrics { ascent: 1 } == Metrics { ascent: 1, descent: 0, x_height: none }
+  expect Metrics { ascent: 1 }
+    == Metrics { ascent: 1, descent: 0, x_height: none, line_height: none }
   expect Options {} == Options { top: 0, gap: 0, grid: none }
   expect Grid { step: 1 } == Grid { step: 1, origin: 0 }
   expect Line { runs: [] } == Line { runs: [], left: 0 }

@@ -35,9 +35,18 @@ fn baseline_of(run: Run, parent: Metrics, y: Int) -> Int {
   }
 }
 
-// Returns the top and bottom of a box whose baseline is at y, together with all that moves with it.
+// Returns the leading above and below.
+fn leading_of(metrics: Metrics) -> (Int, Int) {
+  line_height = metrics.line_height else return (0, 0)
+  leading = line_height - (metrics.ascent + metrics.descent)
+  if leading < 0 { (0, 0) } else { (leading.floor_div(2), leading.ceil_div(2)) }
+}
+
+// Returns the top and bottom of the room of a box whose baseline is at y, together with the rooms
+// of all that moves with it.
 fn extent(box: Metrics, runs: [Run], y: Int) -> (Int, Int) {
-  var top = y - box.ascent, bottom = y + box.descent
+  (upper, lower) = leading_of(box)
+  var top = y - box.ascent - upper, bottom = y + box.descent + lower
   for run in runs {
     if is_tied(run) { continue }
     (high, low) = extent(run.metrics, runs_in(run), baseline_of(run, box, y))
