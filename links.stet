@@ -71,10 +71,11 @@ spec fn has_part(runs: [Node], id: Int, start: Int, end: Int) -> Bool {
 
 spec fn starts_right(piece: Piece, runs: [Node], at: Int) -> Bool {
   if is_part(runs, at, piece.id) {
-    piece.is_first == not has_part(runs, piece.id, 0, at)
+    not piece.is_inner
+      and piece.is_first == not has_part(runs, piece.id, 0, at)
       and piece.offset == width_before(runs, piece.id, at)
   } else {
-    not piece.is_first and any box in 0..at {
+    piece.is_inner and not piece.is_first and any box in 0..at {
       is_part(runs, box, piece.id)
         and is_within(runs, at, box)
         and piece.offset

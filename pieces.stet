@@ -12,6 +12,9 @@ pub data Piece {
   // sides.
   is_first: Bool,
   is_last: Bool,
+  // Whether the run is inside a box with its id, whose piece already spans this stretch of the
+  // line.
+  is_inner: Bool = false,
   // How far along the whole run this piece begins, and the width of all the run's parts, so that a
   // gradient or a dashed line can carry on across a break.
   offset: Int,
@@ -141,12 +144,14 @@ fn link_parts(edit pieces: [Piece], last_inside: [Size], runs: ProofOnly<[Node]>
       proof within_is_between_sides(runs, at, part)
       proof width_grows(runs, id, 0, part)
       prove not is_part(runs, at, id)
+      pieces[at].is_inner = true
       pieces[at].offset = pieces[part].offset + (bounds.left - pieces[part].bounds.left)
     } else {
       prove is_part(runs, at, id)
       proof parts_fit_before(runs, id, at, at)
       proof width_grows(runs, id, 0, at)
       offset = earlier?.width else 0
+      pieces[at].is_inner = false
       pieces[at].offset = offset
       tallies[id] = Tally { part: at, width: offset.checked_add(bounds.width()) else too_large() }
     }

@@ -71,6 +71,11 @@ test "of two runs with the same bounds, only the one in the box is an inner run"
   expect pieces[2].bounds == pieces[3].bounds
 }
 
+test "a piece says whether it's an inner run or a middle part" {
+  pieces = pieces_of([leaf(9, 1), box(9, [box(5, [leaf(9, 2)])]), leaf(9, 3)])
+  expect pieces.map(piece => piece.is_inner) == [false, false, false, true, false]
+}
+
 test "65,536 nested boxes with one id count the widest leaves once" {
   var nest = box(1, List.filled(32_768, leaf(2, 1 << 32)))
   for _ in 1..65_536 { nest = box(1, [nest]) }

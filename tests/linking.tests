@@ -59,6 +59,7 @@ fn expect_model(lines: [Line], pieces: [Piece]) {
     parts = Set.of(listed.filter(run => run.id == piece.id).map(run => run.part)).keys()
     earlier = parts.filter(part => part < own).sum(part => pieces[part].bounds.width())
     expect piece.is_first == (at == parts.min()) and piece.is_last == (at == parts.max())
+    expect piece.is_inner == (at != own)
     expect piece.offset == earlier + piece.bounds.left - pieces[own].bounds.left
     expect piece.whole_width == parts.sum(part => pieces[part].bounds.width())
   }
