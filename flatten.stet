@@ -2,8 +2,8 @@
 
 part of baselines
 
-// A run without its contents. `parent` is the index of the box that it's directly inside.
-data Item { id: Int, metrics: Metrics, align: Align, parent: Size?, left: Int, right: Int }
+// A run and its two sides. `parent` is the index of the box that it's directly inside.
+data Item { run: read Run, parent: Size?, left: Int, right: Int }
 
 // A line's items, with each box before its contents, and the x at which they end.
 data Row { items: List<Item>, right: Int }
@@ -54,14 +54,7 @@ fn flatten(line: Line) -> Row {
       }
     }
 
-    items.push(Item {
-      id: run.id,
-      metrics: run.metrics,
-      align: run.align,
-      parent: level.box,
-      left,
-      right: x,
-    })
+    items.push(Item { run, parent: level.box, left, right: x })
   }
 
   Row { items, right: x }

@@ -19,10 +19,13 @@ data Grouping { groups: List<Group>, spots: List<Spot> }
 // How much of its line a run or the font takes up, above and below its own baseline.
 data Room { above: Reach, below: Reach }
 
-inline fn room_of(metrics: Metrics) -> Room {
+inline fn room_of(metrics: Metrics, padding: Padding) -> Room {
   leading = max((metrics.line_height else 0) - metrics.ascent - metrics.descent, 0)
   upper = leading / 2
-  Room { above: metrics.ascent + upper, below: metrics.descent + leading - upper }
+  Room {
+    above: metrics.ascent + max(upper, padding.top),
+    below: metrics.descent + max(leading - upper, padding.bottom),
+  }
 }
 
 type Attachment = to_edge(Edge) | above_parent(Shift)
@@ -48,7 +51,7 @@ fn group_items(items: [Item], font: Metrics) -> Grouping {
   proved require boxes_come_first(items)
   claim if items.size <= safe_count { too_large never called }
   claim every group in result.groups {
-    max(group.above, group.below) <= (items.size + 1) * (1 << 32)
+    max(group.above, group.below) <= (2 * items.size + 1) * (1 << 32)
   }
 
   claim result.spots.size == items.size
@@ -65,20 +68,21 @@ fn group_items(items: [Item], font: Metrics) -> Grouping {
     reaches_below(result.spots, items, font, index, group.below)
   }
 
-  font_room = room_of(font)
+  font_room = room_of(font, Padding {})
   var groups: List<Group> = [Group { edge: :top, above: font_room.above, below: font_room.below }]
   var spots = List<Spot>()
   for at, item in items {
     invariant spots.size == at and covers(groups, spots, items, font)
     invariant every spot in spots { spot.rise.abs() <= at * (1 << 32) }
 
-    room = room_of(item.metrics)
+    run = item.run
+    room = room_of(run.metrics, run.padding)
     (parent, parent_spot) = match item.parent {
-      some(box) => (items[box].metrics, spots[box])
+      some(box) => (items[box].run.metrics, spots[box])
       none => (font, Spot { group: 0, rise: 0 })
     }
 
-    match attachment(item.align, item.metrics, parent) {
+    match attachment(run.align, run.metrics, parent) {
       :to_edge(edge) => {
         spots.push(Spot { group: groups.size, rise: 0 })
         groups.push(Group { edge, above: room.above, below: room.below })

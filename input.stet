@@ -43,6 +43,9 @@ pub type Align =
   // The same, at the line's bottom.
   | bottom
 
+// Space around a run's content, which its bounds include.
+pub data Padding { top: Length = 0, bottom: Length = 0 }
+
 pub type Content = leaf(Length) | box(List<Run>)
 
 pub data Run {
@@ -52,17 +55,30 @@ pub data Run {
   metrics: Metrics,
   content: Content,
   align: Align = :baseline,
+  padding: Padding = Padding {},
 }
 
 // Makes a run with nothing inside it, such as a piece of text or an icon.
-pub fn Run.leaf(id: Int, metrics: Metrics, width: Length, align: Align = :baseline) -> Run {
-  Run { id, metrics, content: :leaf(width), align }
+pub fn Run.leaf(
+  id: Int,
+  metrics: Metrics,
+  width: Length,
+  align: Align = :baseline,
+  padding: Padding = Padding {},
+) -> Run {
+  Run { id, metrics, content: :leaf(width), align, padding }
 }
 
 // Makes an inline box, such as a link, which is as wide as the runs inside it. `metrics` are those
 // of the box's own font, and the runs inside may reach beyond them.
-pub fn Run.box(id: Int, metrics: Metrics, take runs: List<Run>, align: Align = :baseline) -> Run {
-  Run { id, metrics, content: :box(runs), align }
+pub fn Run.box(
+  id: Int,
+  metrics: Metrics,
+  take runs: List<Run>,
+  align: Align = :baseline,
+  padding: Padding = Padding {},
+) -> Run {
+  Run { id, metrics, content: :box(runs), align, padding }
 }
 
 // The runs are set side by side, from `left` toward the right.

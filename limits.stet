@@ -6,7 +6,7 @@ part of baselines
 
 // How far an item's baseline is above its group's, and how far a group reaches from its baseline.
 type Rise = Int where -(1 << 60) <= it <= 1 << 60
-type Reach = Int where 0 <= it <= (1 << 60) + (1 << 32)
+type Reach = Int where 0 <= it <= (1 << 60) + (1 << 33)
 
 // Where a line can start, and still leave room below for the tallest group.
 type LineTop = Int where -(1 << 60) <= it <= 1 << 62

@@ -22,8 +22,12 @@ pub data PlacedRun {
   id: Int,
   // The index, among this line's runs, of the box that the run is directly inside.
   parent: Size?,
+  // These include the padding that applies.
   bounds: Rect,
   baseline: Int,
+  // The bounds without that padding, which is where the letters or the icon go. `lay_out` always
+  // sets it. The default is for callers who build a PlacedRun from the other fields alone.
+  content: Rect = Rect { left: 0, top: 0, right: 0, bottom: 0 },
 }
 
 // `runs` has the nested runs too, in the order they were written, with each box before its
@@ -33,7 +37,7 @@ pub data PlacedLine { bounds: Rect, baseline: Int, runs: List<PlacedRun> }
 // The line's top is at `free_from`, or as little below it as the grid allows.
 fn place_line(line: Line, font: Metrics, free_from: LineTop, grid: Grid?) -> PlacedLine {
   claim if run_count(line.runs) <= safe_count { too_large never called }
-  claim result.bounds.bottom - result.bounds.top <= (run_count(line.runs) + 1) * (1 << 33)
+  claim result.bounds.bottom - result.bounds.top <= (2 * run_count(line.runs) + 1) * (1 << 33)
   claim holds_its_runs(result)
   claim never_collide(result.runs)
   claim keeps_contents_together(result.runs)
@@ -81,12 +85,18 @@ inline fn snap_down(y: Int, grid: Grid?) -> Int {
 }
 
 inline fn Item.placed_on(self, baseline: Int) -> PlacedRun {
-  top = baseline - @metrics.ascent
-  bottom = baseline + @metrics.descent
+  top = baseline - @run.metrics.ascent
+  bottom = baseline + @run.metrics.descent
   PlacedRun {
-    id: @id,
+    id: @run.id,
     parent: @parent,
-    bounds: Rect { left: @left, top, right: @right, bottom },
+    bounds: Rect {
+      left: @left,
+      top: top - @run.padding.top,
+      right: @right,
+      bottom: bottom + @run.padding.bottom,
+    },
     baseline,
+    content: Rect { left: @left, top, right: @right, bottom },
   }
 }

@@ -4,7 +4,15 @@
 part of baselines
 
 // A run without its contents. `parent` is the index of its box, or -1 if it isn't in one.
-spec data Entry { id: Int, metrics: Metrics, align: Align, parent: Int, left: Int, right: Int }
+spec data Entry {
+  id: Int,
+  metrics: Metrics,
+  align: Align,
+  padding: Padding,
+  parent: Int,
+  left: Int,
+  right: Int,
+}
 
 spec fn run_count(runs: [Run]) -> Int {
   claim result >= 0
@@ -34,7 +42,15 @@ spec fn entry_at(run: Run, parent: Int, left: Int) -> Entry {
     :box(children) => total_width(children)
   }
 
-  Entry { id: run.id, metrics: run.metrics, align: run.align, parent, left, right: left + width }
+  Entry {
+    id: run.id,
+    metrics: run.metrics,
+    align: run.align,
+    padding: run.padding,
+    parent,
+    left,
+    right: left + width,
+  }
 }
 
 // Lists some runs and all that's inside them, as they would be if the first had the index `start`

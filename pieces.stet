@@ -5,7 +5,7 @@ part of baselines
 pub data Piece {
   id: Int,
   line: Size,
-  // This has the run's own reach, whatever is inside it.
+  // This has the run's own reach and padding, whatever is inside it.
   bounds: Rect,
   baseline: Int,
   // Whether the run really starts or ends here. A border or a rounded corner goes only on those

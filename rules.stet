@@ -77,10 +77,10 @@ spec fn follows_parent(align: Align, run: PlacedRun, parent: Metrics, y: Int) ->
     :subscript => run.baseline == y + (parent.ascent + parent.descent) / 5
     :middle => {
       twice_center = 2 * y - (parent.x_height else { parent.ascent / 2 })
-      0 <= run.bounds.top + run.bounds.bottom - twice_center <= 1
+      0 <= run.content.top + run.content.bottom - twice_center <= 1
     }
-    :text_top => run.bounds.top == y - parent.ascent
-    :text_bottom => run.bounds.bottom == y + parent.descent
+    :text_top => run.content.top == y - parent.ascent
+    :text_bottom => run.content.bottom == y + parent.descent
     :top | :bottom => true
   }
 }
@@ -95,8 +95,10 @@ spec fn has_shape_of(run: PlacedRun, item: Entry) -> Bool {
     and (run.parent else -1) == item.parent
     and run.bounds.left == item.left
     and run.bounds.right == item.right
-    and run.bounds.top == run.baseline - item.metrics.ascent
-    and run.bounds.bottom == run.baseline + item.metrics.descent
+    and run.content.top == run.baseline - item.metrics.ascent
+    and run.content.bottom == run.baseline + item.metrics.descent
+    and run.bounds.top == run.content.top - item.padding.top
+    and run.bounds.bottom == run.content.bottom + item.padding.bottom
 }
 
 spec fn is_aligned(line: PlacedLine, items: [Entry], font: Metrics) -> Bool {
@@ -128,15 +130,21 @@ spec fn leading_of(metrics: Metrics) -> Int {
   max(line_height - (metrics.ascent + metrics.descent), 0)
 }
 
-spec fn room_above(metrics: Metrics) -> Int { metrics.ascent + leading_of(metrics) / 2 }
-
-spec fn room_below(metrics: Metrics) -> Int {
-  metrics.descent + leading_of(metrics) - leading_of(metrics) / 2
+spec fn room_above(metrics: Metrics, padding: Int) -> Int {
+  metrics.ascent + max(leading_of(metrics) / 2, padding)
 }
 
-spec fn room_top(run: PlacedRun, item: Entry) -> Int { run.baseline - room_above(item.metrics) }
+spec fn room_below(metrics: Metrics, padding: Int) -> Int {
+  metrics.descent + max(leading_of(metrics) - leading_of(metrics) / 2, padding)
+}
 
-spec fn room_bottom(run: PlacedRun, item: Entry) -> Int { run.baseline + room_below(item.metrics) }
+spec fn room_top(run: PlacedRun, item: Entry) -> Int {
+  run.baseline - room_above(item.metrics, item.padding.top)
+}
+
+spec fn room_bottom(run: PlacedRun, item: Entry) -> Int {
+  run.baseline + room_below(item.metrics, item.padding.bottom)
+}
 
 // Whether every run's room lies between two heights.
 spec fn are_rooms_between(runs: [PlacedRun], items: [Entry], top: Int, bottom: Int) -> Bool {
@@ -151,13 +159,16 @@ spec fn holds_its_rooms(line: PlacedLine, items: [Entry]) -> Bool {
 
 // Whether some room in a group is right at the line's top. The paragraph's font is in group 0.
 spec fn touches_top(line: PlacedLine, items: [Entry], font: Metrics, group: Int) -> Bool {
-  (group == 0 and line.baseline - room_above(font) == line.bounds.top) or any at, run in line.runs {
-    at < items.size and group_of(items, at) == group and room_top(run, items[at]) == line.bounds.top
-  }
+  (group == 0 and line.baseline - room_above(font, 0) == line.bounds.top)
+    or any at, run in line.runs {
+      at < items.size
+        and group_of(items, at) == group
+        and room_top(run, items[at]) == line.bounds.top
+    }
 }
 
 spec fn touches_bottom(line: PlacedLine, items: [Entry], font: Metrics, group: Int) -> Bool {
-  (group == 0 and line.baseline + room_below(font) == line.bounds.bottom)
+  (group == 0 and line.baseline + room_below(font, 0) == line.bounds.bottom)
     or any at, run in line.runs {
       at < items.size
         and group_of(items, at) == group
@@ -176,8 +187,8 @@ spec fn keeps_its_ties(line: PlacedLine, items: [Entry], font: Metrics) -> Bool 
 // everything fits, the line is then exactly as tall as its tallest group. So it's taller than
 // group 0 only if some tied item is.
 spec fn is_tight(line: PlacedLine, items: [Entry], font: Metrics) -> Bool {
-  line.bounds.top <= line.baseline - room_above(font)
-    and line.baseline + room_below(font) <= line.bounds.bottom
+  line.bounds.top <= line.baseline - room_above(font, 0)
+    and line.baseline + room_below(font, 0) <= line.bounds.bottom
     and any group in 0..=items.count(is_tied) {
       touches_top(line, items, font, group) and touches_bottom(line, items, font, group)
     }

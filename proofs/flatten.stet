@@ -4,9 +4,10 @@ part of baselines
 
 spec fn entry_of(item: Item) -> Entry {
   Entry {
-    id: item.id,
-    metrics: item.metrics,
-    align: item.align,
+    id: item.run.id,
+    metrics: item.run.metrics,
+    align: item.run.align,
+    padding: item.run.padding,
     parent: item.parent else -1,
     left: item.left,
     right: item.right,

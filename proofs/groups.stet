@@ -6,12 +6,14 @@ part of baselines
 spec fn covers(groups: [Group], spots: [Spot], items: [Item], font: Metrics) -> Bool {
   groups.size > 0
     and spots.size <= items.size
-    and groups[0].above >= room_above(font)
-    and groups[0].below >= room_below(font)
+    and groups[0].above >= room_above(font, 0)
+    and groups[0].below >= room_below(font, 0)
     and every at, spot in spots {
       spot.group < groups.size
-        and groups[spot.group].above >= room_above(items[at].metrics) + spot.rise
-        and groups[spot.group].below >= room_below(items[at].metrics) - spot.rise
+        and groups[spot.group].above
+          >= room_above(items[at].run.metrics, items[at].run.padding.top) + spot.rise
+        and groups[spot.group].below
+          >= room_below(items[at].run.metrics, items[at].run.padding.bottom) - spot.rise
     }
 }
 
@@ -23,10 +25,13 @@ spec fn is_attached(spots: [Spot], items: [Item], font: Metrics, at: Int) -> Boo
       and is_shifted(
         spots[at],
         spots[box],
-        attachment(item.align, item.metrics, items[box].metrics),
+        attachment(item.run.align, item.run.metrics, items[box].run.metrics),
       )
-    none =>
-      is_shifted(spots[at], Spot { group: 0, rise: 0 }, attachment(item.align, item.metrics, font))
+    none => is_shifted(
+      spots[at],
+      Spot { group: 0, rise: 0 },
+      attachment(item.run.align, item.run.metrics, font),
+    )
   }
 }
 
@@ -50,7 +55,7 @@ spec fn is_numbered(groups: [Group], spots: [Spot], items: [Entry]) -> Bool {
 spec fn has_leaders(groups: [Group], spots: [Spot], items: [Item]) -> Bool {
   spots.size <= items.size and every index, group in groups {
     if group.edge is :top {
-      index == 0 or any at, spot in spots { spot.group == index and items[at].align is :top }
+      index == 0 or any at, spot in spots { spot.group == index and items[at].run.align is :top }
     } else {
       index > 0
     }
@@ -59,13 +64,15 @@ spec fn has_leaders(groups: [Group], spots: [Spot], items: [Item]) -> Bool {
 
 // Whether some member of a group reaches exactly this far.
 spec fn reaches_above(spots: [Spot], items: [Item], font: Metrics, group: Int, above: Int) -> Bool {
-  (group == 0 and above == room_above(font)) or any at, spot in spots {
-    spot.group == group and above == room_above(items[at].metrics) + spot.rise
+  (group == 0 and above == room_above(font, 0)) or any at, spot in spots {
+    spot.group == group
+      and above == room_above(items[at].run.metrics, items[at].run.padding.top) + spot.rise
   }
 }
 
 spec fn reaches_below(spots: [Spot], items: [Item], font: Metrics, group: Int, below: Int) -> Bool {
-  (group == 0 and below == room_below(font)) or any at, spot in spots {
-    spot.group == group and below == room_below(items[at].metrics) - spot.rise
+  (group == 0 and below == room_below(font, 0)) or any at, spot in spots {
+    spot.group == group
+      and below == room_below(items[at].run.metrics, items[at].run.padding.bottom) - spot.rise
   }
 }

@@ -1,24 +1,44 @@
 // The claims start from finished values, and generated inputs only have what their types accept.
 // So these tests check that each number a caller may give gets into a run unchanged.
 
-import baselines { Align, Grid, Line, Metrics, Options, Run }
+import baselines { Align, Grid, Line, Metrics, Options, Padding, Piece, PlacedRun, Run, lay_out }
 import ./helpers { body, one_line, rect }
 
 test "a field or argument that's left out has its default" {
   expect Metrics { ascent: 1 }
     == Metrics { ascent: 1, descent: 0, x_height: none, line_height: none }
+  expect Padding {} == Padding { top: 0, bottom: 0 }
   expect Options {} == Options { top: 0, gap: 0, grid: none }
   expect Grid { step: 1 } == Grid { step: 1, origin: 0 }
   expect Line { runs: [] } == Line { runs: [], left: 0 }
 
   by_hand = Run { id: 1, metrics: body, content: :leaf(5) }
-  expect [by_hand, Run.leaf(1, body, 5), Run.box(1, body, [])].all(run => run.align is :baseline)
+  for run in [by_hand, Run.leaf(1, body, 5), Run.box(1, body, [])] {
+    expect run.align is :baseline and run.padding == Padding {}
+  }
+}
+
+test "a placed run can still be built without its content, and a piece without is_inner" {
+  bounds = rect(0, 0, 5, 15)
+  expect PlacedRun { id: 1, parent: none, bounds, baseline: 12 }.content == rect(0, 0, 0, 0)
+  expect lay_out([Line { runs: [Run.leaf(1, body, 5)] }], body).pieces() == [
+    Piece {
+      id: 1,
+      line: 0,
+      bounds,
+      baseline: 12,
+      is_first: true,
+      is_last: true,
+      offset: 0,
+      whole_width: 5,
+    },
+  ]
 }
 
 test "Run.leaf and Run.box keep all that they're given" (run: Run) {
   rebuilt = match run.content {
-    :leaf(width) => Run.leaf(run.id, run.metrics, width, run.align)
-    :box(runs) => Run.box(run.id, run.metrics, runs, run.align)
+    :leaf(width) => Run.leaf(run.id, run.metrics, width, run.align, run.padding)
+    :box(runs) => Run.box(run.id, run.metrics, runs, run.align, run.padding)
   }
 
   expect rebuilt == run

@@ -1,7 +1,9 @@
 // Compares the package with a slow, recursive model that's written from the rules, and calls none
 // of its code.
 
-import baselines { Align, Grid, Line, Metrics, Options, PlacedLine, PlacedRun, Run, lay_out }
+import baselines {
+  Align, Grid, Line, Metrics, Options, Padding, PlacedLine, PlacedRun, Run, lay_out,
+}
 import ./helpers { rect }
 
 fn width_of(run: Run) -> Int {
@@ -44,12 +46,13 @@ fn leading_of(metrics: Metrics) -> (Int, Int) {
 
 // Returns the top and bottom of the room of a box whose baseline is at y, together with the rooms
 // of all that moves with it.
-fn extent(box: Metrics, runs: [Run], y: Int) -> (Int, Int) {
+fn extent(box: Metrics, padding: Padding, runs: [Run], y: Int) -> (Int, Int) {
   (upper, lower) = leading_of(box)
-  var top = y - box.ascent - upper, bottom = y + box.descent + lower
+  var top = y - box.ascent - max(upper, padding.top)
+  var bottom = y + box.descent + max(lower, padding.bottom)
   for run in runs {
     if is_tied(run) { continue }
-    (high, low) = extent(run.metrics, runs_in(run), baseline_of(run, box, y))
+    (high, low) = extent(run.metrics, run.padding, runs_in(run), baseline_of(run, box, y))
     top = min(top, high)
     bottom = max(bottom, low)
   }
@@ -60,7 +63,7 @@ fn extent(box: Metrics, runs: [Run], y: Int) -> (Int, Int) {
 fn tallest_tied(runs: [Run], edge: Align) -> Int {
   var height = 0
   for run in runs {
-    (top, bottom) = extent(run.metrics, runs_in(run), 0)
+    (top, bottom) = extent(run.metrics, run.padding, runs_in(run), 0)
     if run.align == edge { height = max(height, bottom - top) }
     height = max(height, tallest_tied(runs_in(run), edge))
   }
@@ -72,7 +75,7 @@ data Parent { index: Size?, metrics: Metrics, left: Int, baseline: Int }
 
 fn add_runs(edit line: PlacedLine, runs: [Run], parent: Parent) {
   for at, run in runs {
-    (high, low) = extent(run.metrics, runs_in(run), 0)
+    (high, low) = extent(run.metrics, run.padding, runs_in(run), 0)
     baseline = match run.align {
       :top => line.bounds.top - high
       :bottom => line.bounds.bottom - low
@@ -80,20 +83,22 @@ fn add_runs(edit line: PlacedLine, runs: [Run], parent: Parent) {
     }
 
     left = parent.left + runs[..at].sum(width_of)
-    bounds = rect(
+    content = rect(
       left,
       baseline - run.metrics.ascent,
       left + width_of(run),
       baseline + run.metrics.descent,
     )
+    bounds =
+      rect(left, content.top - run.padding.top, content.right, content.bottom + run.padding.bottom)
     index = line.runs.size
-    line.runs.push(PlacedRun { id: run.id, parent: parent.index, bounds, baseline })
+    line.runs.push(PlacedRun { id: run.id, parent: parent.index, bounds, baseline, content })
     add_runs(edit line, runs_in(run), Parent { index, metrics: run.metrics, left, baseline })
   }
 }
 
 fn model_line(line: Line, font: Metrics, free_from: Int, grid: Grid?) -> PlacedLine {
-  (high, low) = extent(font, line.runs, 0)
+  (high, low) = extent(font, Padding {}, line.runs, 0)
   var above = -high, below = low
   top_height = tallest_tied(line.runs, :top)
   bottom_height = tallest_tied(line.runs, :bottom)
@@ -149,18 +154,32 @@ const sizes: List<Metrics> = [
 
 test "every small line of three runs matches the model" {
   leaves = aligns.flat_map(align => sizes.map(size => Run.leaf(0, size, 1, align)))
+  expect_model_of_any_three(leaves, sizes[1])
+}
+
+test "they do with line heights and padding too" {
+  padded: List<Run> = [
+    Run.leaf(0, Metrics { ..sizes[0], line_height: 7 }, 1, padding: Padding { top: 3, bottom: 1 }),
+    Run.leaf(0, Metrics { ..sizes[1], line_height: 8 }, 1, padding: Padding { bottom: 3 }),
+    Run.leaf(1, Metrics { ..sizes[2], line_height: 5 }, 1, padding: Padding { top: 2 }),
+  ]
+  leaves = aligns.flat_map(align => padded.map(run => Run { ..run, align }))
+  expect_model_of_any_three(leaves, padded[1].metrics)
+}
+
+fn expect_model_of_any_three(leaves: [Run], font: Metrics) {
   for a in leaves {
     for b in leaves {
       for c in leaves {
         nested = Line { runs: [holding(a, [holding(b, [c])])] }
         lines = [Line { runs: [a, b, c] }, Line { runs: [holding(a, [b]), c] }, nested]
-        expect_model(lines, sizes[1], Options {})
+        expect_model(lines, font, Options {})
       }
     }
   }
 }
 
-fn holding(run: Run, take runs: List<Run>) -> Run { Run.box(run.id, run.metrics, runs, run.align) }
+fn holding(run: Run, take runs: List<Run>) -> Run { Run { ..run, content: :box(runs) } }
 
 // Generated boxes are seldom more than a few deep, so this nests them by hand.
 test "deeply nested boxes match the model, with runs before and after each" {
