@@ -8,7 +8,7 @@ pub module
 must only panic explicitly
 must terminate
 
-part input, limits, flatten, groups, line, pieces, selection, outline, rules, links
+part input, limits, sides, flatten, groups, line, pieces, selection, outline, rules, links
 part proofs/flatten, proofs/groups, proofs/outline, proofs/pieces, proofs/harm
 
 pub data Options {
@@ -43,7 +43,8 @@ pub fn lay_out(lines: [Line], font: Metrics, options: Options = Options {}) -> L
   claim every at, line in lines { is_tight(result.lines[at], entries_in(line), font) }
   claim every at, line in lines { stays_by_tallest(result.lines[at], entries_in(line), font) }
 
-  var placed = List<PlacedLine>(), free_from: Int = options.top
+  sides = side_padding(lines)
+  var placed = List<PlacedLine>(), free_from: Int = options.top, next_sides = sides[..]
   for at, line in lines {
     invariant free_from
       == if at == 0 { options.top } else { placed[at - 1].bounds.bottom + options.gap }
@@ -51,8 +52,9 @@ pub fn lay_out(lines: [Line], font: Metrics, options: Options = Options {}) -> L
     invariant if lines_and_runs(lines) <= safe_count { too_large never called }
 
     prove lines_and_runs(lines[..at]) + 1 + run_count(line.runs) <= lines_and_runs(lines)
-    next = place_line(line, font, LineTop.of(free_from) else too_large(), options.grid)
+    next = place_line(line, next_sides, font, LineTop.of(free_from) else too_large(), options.grid)
     free_from = next.bounds.bottom + options.gap
+    if not sides.is_empty() { next_sides = next_sides[next.runs.size..] }
     placed.push(next)
   }
 

@@ -2,8 +2,9 @@
 
 part of baselines
 
-// A run and its two sides. `parent` is the index of the box that it's directly inside.
-data Item { run: read Run, parent: Size?, left: Int, right: Int }
+// A run and where it is along its line, with its padding. `parent` is the index of the box that
+// it's directly inside.
+data Item { run: read Run, parent: Size?, sides: Sides, left: Int, right: Int }
 
 // A line's items, with each box before its contents, and the x at which they end.
 data Row { items: List<Item>, right: Int }
@@ -11,8 +12,10 @@ data Row { items: List<Item>, right: Int }
 // The runs that remain in a box, or in the line itself if `box` is none.
 data Level { box: Size?, rest: [Run] }
 
+// `sides` begins with those of this line's runs, or is empty if they have none.
+//
 // This keeps a stack of its own in place of recursing, so that boxes can nest to any depth.
-fn flatten(line: Line) -> Row {
+fn flatten(line: Line, sides: [Sides]) -> Row {
   claim terminates
   claim if run_count(line.runs) <= safe_count { too_large never called }
   claim result.items.map(entry_of) == entries_in(line)
@@ -37,24 +40,30 @@ fn flatten(line: Line) -> Row {
     invariant line.left <= x and every item in items { line.left <= item.left <= item.right <= x }
 
     if level.rest.is_empty() {
-      if level.box is some(box) { items[box].right = x }
+      if level.box is some(box) {
+        x = x.checked_add(items[box].sides.right) else too_large()
+        items[box].right = x
+      }
+
       spec ends = ends[..ends.size - 1]
       continue
     }
 
     run = level.rest[0]
+    own = sides.get(items.size) else Sides {}
     left = x
     levels.push(Level { box: level.box, rest: level.rest[1..] })
     spec entries = entries + [entry_at(run, level.box else -1, left)]
     match run.content {
-      :leaf(width) => x = x.checked_add(width) else too_large()
+      :leaf(width) => x = x.checked_add(own.left + width + own.right) else too_large()
       :box(runs) => {
+        x = x.checked_add(own.left) else too_large()
         levels.push(Level { box: items.size, rest: runs })
         spec ends = ends + [left + total_width(runs)]
       }
     }
 
-    items.push(Item { run, parent: level.box, left, right: x })
+    items.push(Item { run, parent: level.box, sides: own, left, right: x })
   }
 
   Row { items, right: x }

@@ -43,8 +43,9 @@ pub type Align =
   // The same, at the line's bottom.
   | bottom
 
-// Space around a run's content, which its bounds include.
-pub data Padding { top: Length = 0, bottom: Length = 0 }
+// Space around a run's content, which its bounds include. `left` only applies to the start of the
+// run's id in the paragraph, and `right` to its end, so every part can be given the same padding.
+pub data Padding { left: Length = 0, top: Length = 0, right: Length = 0, bottom: Length = 0 }
 
 pub type Content = leaf(Length) | box(List<Run>)
 
@@ -69,8 +70,8 @@ pub fn Run.leaf(
   Run { id, metrics, content: :leaf(width), align, padding }
 }
 
-// Makes an inline box, such as a link, which is as wide as the runs inside it. `metrics` are those
-// of the box's own font, and the runs inside may reach beyond them.
+// Makes an inline box, such as a link, which is as wide as the runs inside it, plus any padding.
+// `metrics` are those of the box's own font, and the runs inside may reach beyond them.
 pub fn Run.box(
   id: Int,
   metrics: Metrics,

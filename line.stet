@@ -35,7 +35,13 @@ pub data PlacedRun {
 pub data PlacedLine { bounds: Rect, baseline: Int, runs: List<PlacedRun> }
 
 // The line's top is at `free_from`, or as little below it as the grid allows.
-fn place_line(line: Line, font: Metrics, free_from: LineTop, grid: Grid?) -> PlacedLine {
+fn place_line(
+  line: Line,
+  sides: [Sides],
+  font: Metrics,
+  free_from: LineTop,
+  grid: Grid?,
+) -> PlacedLine {
   claim if run_count(line.runs) <= safe_count { too_large never called }
   claim result.bounds.bottom - result.bounds.top <= (2 * run_count(line.runs) + 1) * (1 << 33)
   claim holds_its_runs(result)
@@ -52,7 +58,7 @@ fn place_line(line: Line, font: Metrics, free_from: LineTop, grid: Grid?) -> Pla
 
   proof outline_is_orderly(line.runs, -1, 0, line.left)
   proof outline_keeps_contents_together(line.runs, -1, 0, line.left)
-  Row { items, right } = flatten(line)
+  Row { items, right } = flatten(line, sides)
   var grouping = group_items(items, font)
   top_height = grouping.tallest(:top)
   bottom_height = grouping.tallest(:bottom)
@@ -97,6 +103,6 @@ inline fn Item.placed_on(self, baseline: Int) -> PlacedRun {
       bottom: bottom + @run.padding.bottom,
     },
     baseline,
-    content: Rect { left: @left, top, right: @right, bottom },
+    content: Rect { left: @left + @sides.left, top, right: @right - @sides.right, bottom },
   }
 }

@@ -1,4 +1,4 @@
-import baselines { Align, Line, Metrics, PlacedLine, Rect, Run, lay_out }
+import baselines { Align, Line, Metrics, Padding, PlacedLine, Rect, Run, lay_out }
 
 // The paragraph's font in most tests. It's 15 tall.
 pub const body = Metrics { ascent: 12, descent: 3 }
@@ -16,10 +16,16 @@ pub fn rect(left: Int, top: Int, right: Int, bottom: Int) -> Rect {
   Rect { left, top, right, bottom }
 }
 
+pub fn pad(left: Int, top: Int, right: Int, bottom: Int) -> Padding {
+  Padding { left, top, right, bottom }
+}
+
 // Returns the y of a line's top, baseline and bottom.
 pub fn levels(line: PlacedLine) -> (Int, Int, Int) {
   (line.bounds.top, line.baseline, line.bounds.bottom)
 }
+
+pub fn x_span(bounds: Rect) -> (Int, Int) { (bounds.left, bounds.right) }
 
 pub fn y_span(bounds: Rect) -> (Int, Int) { (bounds.top, bounds.bottom) }
 

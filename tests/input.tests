@@ -7,7 +7,7 @@ import ./helpers { body, one_line, rect }
 test "a field or argument that's left out has its default" {
   expect Metrics { ascent: 1 }
     == Metrics { ascent: 1, descent: 0, x_height: none, line_height: none }
-  expect Padding {} == Padding { top: 0, bottom: 0 }
+  expect Padding {} == Padding { left: 0, top: 0, right: 0, bottom: 0 }
   expect Options {} == Options { top: 0, gap: 0, grid: none }
   expect Grid { step: 1 } == Grid { step: 1, origin: 0 }
   expect Line { runs: [] } == Line { runs: [], left: 0 }

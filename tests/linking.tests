@@ -1,7 +1,7 @@
 // Checks how pieces are linked, on paragraphs that have so few ids that they often share one. The
 // model is written from the rules, and works on the nested input.
 
-import baselines { Align, Line, Piece, Run, lay_out }
+import baselines { Align, Layout, Line, Padding, Piece, Run, lay_out }
 import ./helpers { body }
 
 type Id = Int where 0 <= it <= 2
@@ -10,13 +10,14 @@ type Width = Int where 0 <= it <= 3
 // A paragraph is written as a list of these. A line's end closes any boxes that are still open.
 type Token = leaf(Id, Width) | open(Id, Align) | close | new_line(i8)
 
-fn read_runs(tokens: [Token], edit at: Int) -> List<Run> {
+fn read_runs(tokens: [Token], padding: Padding, edit at: Int) -> List<Run> {
   var runs = List<Run>()
   while tokens.get(at) is some(token) and token is not :new_line(_) {
     at += 1
     match token {
-      :leaf(id, width) => runs.push(Run.leaf(id, body, width))
-      :open(id, align) => runs.push(Run.box(id, body, read_runs(tokens, edit at), align))
+      :leaf(id, width) => runs.push(Run.leaf(id, body, width, padding: padding))
+      :open(id, align) =>
+        runs.push(Run.box(id, body, read_runs(tokens, padding, edit at), align, padding))
       else => break
     }
   }
@@ -24,7 +25,7 @@ fn read_runs(tokens: [Token], edit at: Int) -> List<Run> {
   runs
 }
 
-fn read_lines(tokens: [Token]) -> List<Line> {
+fn read_lines(tokens: [Token], padding: Padding = Padding {}) -> List<Line> {
   var lines: List<Line> = [Line { runs: [] }], at = 0
   while tokens.get(at) is some(token) {
     if token is :new_line(left) {
@@ -32,7 +33,7 @@ fn read_lines(tokens: [Token]) -> List<Line> {
       at += 1
     }
 
-    lines[lines.size - 1].runs.append(read_runs(tokens, edit at))
+    lines[lines.size - 1].runs.append(read_runs(tokens, padding, edit at))
   }
 
   lines
@@ -81,6 +82,20 @@ fn expect_no_harm(pieces: [Piece]) {
   }
 }
 
+// Every run in the layout was given this padding.
+fn expect_padded_once(layout: Layout, padding: Padding) {
+  runs = layout.lines.flat_map(line => line.runs)
+  for at, piece in layout.pieces() {
+    content = runs[at].content
+    expect content.left - piece.bounds.left == if piece.is_first { padding.left } else { 0 }
+    expect piece.bounds.right - content.right == if piece.is_last { padding.right } else { 0 }
+  }
+}
+
+test "a run is padded just where its pieces start and end" (tokens: List<Token>, padding: Padding) {
+  expect_padded_once(lay_out(read_lines(tokens, padding), body), padding)
+}
+
 test "a whole width is just what its id's pieces cover" (tokens: List<Token>) {
   expect_no_harm(lay_out(read_lines(tokens), body).pieces())
 }
@@ -105,11 +120,14 @@ const alphabet: List<Token> = [
 ]
 
 test "every paragraph of six tokens is linked as in the model, and does no harm" {
+  padding = each(Padding {}, Padding { left: 1, right: 2 })
   for number in 0..alphabet.size.pow(6) {
     tokens = List.filled_by(6, at => alphabet[number / alphabet.size.pow(at) % alphabet.size])
-    lines = read_lines(tokens)
-    pieces = lay_out(lines, body).pieces()
+    lines = read_lines(tokens, padding)
+    layout = lay_out(lines, body)
+    pieces = layout.pieces()
     expect_model(lines, pieces)
     expect_no_harm(pieces)
+    expect_padded_once(layout, padding)
   }
 }

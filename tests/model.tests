@@ -4,13 +4,46 @@
 import baselines {
   Align, Grid, Line, Metrics, Options, Padding, PlacedLine, PlacedRun, Run, lay_out,
 }
-import ./helpers { rect }
+import ./helpers { pad, rect }
+
+// Returns the ids of the parts among some runs, which are inside boxes with the ids `around`.
+fn part_ids(runs: [Run], around: [Int]) -> List<Int> {
+  var ids = List<Int>()
+  for run in runs {
+    if not around.has(run.id) { ids.push(run.id) }
+    ids.append(part_ids(runs_in(run), around + [run.id]))
+  }
+
+  ids
+}
+
+// Takes away the side padding that doesn't apply. `passed` counts the parts before these runs.
+fn trim_padding(edit runs: [Run], around: [Int], parts: [Int], edit passed: Int) {
+  for edit run in runs {
+    is_inner = around.has(run.id)
+    if is_inner or parts[..passed].has(run.id) { run.padding.left = 0 }
+    if not is_inner { passed += 1 }
+    if is_inner or parts[passed..].has(run.id) { run.padding.right = 0 }
+
+    boxes = around + [run.id]
+    if edit run.content is :box(inside) { trim_padding(edit inside, boxes, parts, edit passed) }
+  }
+}
+
+fn trimmed(take lines: List<Line>) -> List<Line> {
+  parts = lines.flat_map(line => part_ids(line.runs, []))
+  var passed = 0
+  for edit line in lines { trim_padding(edit line.runs, [], parts, edit passed) }
+  lines
+}
 
 fn width_of(run: Run) -> Int {
-  match run.content {
+  content = match run.content {
     :leaf(width) => width
     :box(runs) => runs.sum(width_of)
   }
+
+  run.padding.left + content + run.padding.right
 }
 
 fn runs_in(run: Run) -> [Run] {
@@ -83,17 +116,22 @@ fn add_runs(edit line: PlacedLine, runs: [Run], parent: Parent) {
     }
 
     left = parent.left + runs[..at].sum(width_of)
+    right = left + width_of(run)
     content = rect(
-      left,
+      left + run.padding.left,
       baseline - run.metrics.ascent,
-      left + width_of(run),
+      right - run.padding.right,
       baseline + run.metrics.descent,
     )
-    bounds =
-      rect(left, content.top - run.padding.top, content.right, content.bottom + run.padding.bottom)
+    bounds = rect(left, content.top - run.padding.top, right, content.bottom + run.padding.bottom)
     index = line.runs.size
     line.runs.push(PlacedRun { id: run.id, parent: parent.index, bounds, baseline, content })
-    add_runs(edit line, runs_in(run), Parent { index, metrics: run.metrics, left, baseline })
+    add_runs(edit line, runs_in(run), Parent {
+      index,
+      metrics: run.metrics,
+      left: content.left,
+      baseline,
+    })
   }
 }
 
@@ -121,7 +159,7 @@ fn expect_model(lines: [Line], font: Metrics, options: Options) {
   expect layout.lines.size == lines.size
 
   var free_from: Int = options.top
-  for at, line in lines {
+  for at, line in trimmed(lines) {
     expected = model_line(line, font, free_from, options.grid)
     expect layout.lines[at] == expected
     free_from = expected.bounds.bottom + options.gap
@@ -159,9 +197,9 @@ test "every small line of three runs matches the model" {
 
 test "they do with line heights and padding too" {
   padded: List<Run> = [
-    Run.leaf(0, Metrics { ..sizes[0], line_height: 7 }, 1, padding: Padding { top: 3, bottom: 1 }),
-    Run.leaf(0, Metrics { ..sizes[1], line_height: 8 }, 1, padding: Padding { bottom: 3 }),
-    Run.leaf(1, Metrics { ..sizes[2], line_height: 5 }, 1, padding: Padding { top: 2 }),
+    Run.leaf(0, Metrics { ..sizes[0], line_height: 7 }, 1, padding: pad(1, 3, 2, 1)),
+    Run.leaf(0, Metrics { ..sizes[1], line_height: 8 }, 1, padding: pad(0, 0, 4, 3)),
+    Run.leaf(1, Metrics { ..sizes[2], line_height: 5 }, 1, padding: pad(8, 2, 0, 0)),
   ]
   leaves = aligns.flat_map(align => padded.map(run => Run { ..run, align }))
   expect_model_of_any_three(leaves, padded[1].metrics)
