@@ -26,6 +26,7 @@ fn flatten(line: Line, sides: [Sides]) -> Row {
 
   var items = List<Item>(), x: Int = line.left
   var levels: List<Level> = [Level { box: none, rest: line.runs }]
+  items.reserve(line.runs.size)
 
   // What each item will be once its box is closed, and the x at which each level will end.
   spec var entries: [Entry] = []

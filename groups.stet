@@ -71,6 +71,7 @@ fn group_items(items: [Item], font: Metrics) -> Grouping {
   font_room = room_of(font, Padding {})
   var groups: List<Group> = [Group { edge: :top, above: font_room.above, below: font_room.below }]
   var spots = List<Spot>()
+  spots.reserve(items.size)
   for at, item in items {
     invariant spots.size == at and covers(groups, spots, items, font)
     invariant every spot in spots { spot.rise.abs() <= at * (1 << 32) }
