@@ -1,14 +1,20 @@
 // Lays out a paragraph, and prints it as an SVG picture, with its grid, its backgrounds and a
 // selection.
 
-import baselines { Align, Caret, Grid, Layout, Line, Metrics, Options, Piece, PlacedRun, Rect, Run }
+import baselines {
+  Align, Caret, Grid, Layout, Line, Metrics, Options, Padding, Piece, PlacedRun, Rect, Run,
+}
 import markup
 
 // The unit here is a pixel.
 const body_size = 20
-const grid_step = 36
+const line_height = 36
+const grid_step = line_height
 const margin = 24
 const page_width = 640
+
+// Both parts of the highlight are given this, and neither is padded at the break.
+const padding = Padding { left: 8, top: 3, right: 8, bottom: 3 }
 
 // What a run's id stands for.
 type Paint = letters(Text, Int) | icon(Text) | background(Text) | unpainted
@@ -39,6 +45,10 @@ fn Document.icon(edit self, color: Str, width: Int, height: Int, align: Align) -
   Run.leaf(@new_id(:icon(color)), Metrics { ascent: height }, width, align)
 }
 
+fn Document.badge(edit self, letters: Str) -> Run {
+  Run.box(@new_id(:background("#c8ecd0")), monospace(15), [@text(letters, 15)], :middle, padding)
+}
+
 fn Document.sample(edit self) -> List<Line> {
   body = monospace(body_size)
   highlight = @new_id(:background("#ffe08a"))
@@ -52,10 +62,15 @@ fn Document.sample(edit self) -> List<Line> {
     [
       @text("Mixed", 44),
       @text(" sizes share "),
-      Run.box(highlight, body, [@text("one baseline, and a")]),
+      Run.box(highlight, body, [@text("one baseline, and a")], padding: padding),
     ],
     [
-      Run.box(highlight, body, [@text("highlight "), @text("crosses", 28), @text(" lines")]),
+      Run.box(
+        highlight,
+        body,
+        [@text("highlight "), @text("crosses", 26), @text(" lines")],
+        padding: padding,
+      ),
       @text(" with H"),
       @text("2", 14, :subscript),
       @text("O and e"),
@@ -74,7 +89,7 @@ fn Document.sample(edit self) -> List<Line> {
       @icon("#17a398", 20, 52, :bottom),
       @text(" on the bottom. A selection covers"),
     ],
-    [@text("whole lines, with no stripes between them.")],
+    [@text("whole lines, with no stripes between them. "), @badge("new")],
   ]
 
   rows.map(runs => Line { runs, left: margin })
@@ -95,7 +110,7 @@ fn background(piece: Piece, color: Str) -> Html {
 }
 
 fn lettering(run: PlacedRun, letters: Str, size: Int) -> Html {
-  "<text x='{run.bounds.left}' y='{run.baseline}' font-size='{size}' xml:space='preserve'>{letters}</text>"
+  "<text x='{run.content.left}' y='{run.baseline}' font-size='{size}' xml:space='preserve'>{letters}</text>"
 }
 
 fn Document.draw(self, layout: Layout, selection: [Rect]) -> Html {
@@ -116,7 +131,7 @@ fn Document.draw(self, layout: Layout, selection: [Rect]) -> Html {
     for run in line.runs {
       match @paints[run.id] {
         :letters(letters, size) => shapes.push(lettering(run, letters, size))
-        :icon(color) => shapes.push(fill(run.bounds, color, radius: 7))
+        :icon(color) => shapes.push(fill(run.content, color, radius: 7))
         :background(_) | :unpainted => {}
       }
     }
@@ -128,7 +143,8 @@ fn Document.draw(self, layout: Layout, selection: [Rect]) -> Html {
 fn main() {
   var document = Document {}
   options = Options { top: margin, grid: Grid { step: grid_step } }
-  layout = baselines.lay_out(document.sample(), monospace(body_size), options)
+  font = Metrics { ..monospace(body_size), line_height }
+  layout = baselines.lay_out(document.sample(), font, options)
   selection = layout.selection(Caret { line: 3, x: 368 }, Caret { line: 4, x: 456 })
   Console.print(document.draw(layout, selection).xml())
 }
