@@ -1,13 +1,20 @@
-// Lays out a million of the largest runs in each of five shapes, to show that none of them
+// Lays out a million of the largest runs in each of eight shapes, to show that none of them
 // overflows a position or the stack, or takes quadratic time.
 
-import baselines { Caret, Grid, Line, Metrics, Options, Run, lay_out }
+import baselines { Caret, Grid, Line, Metrics, Options, Padding, Run, lay_out }
 
 const count = 1_000_000
 const largest = 1 << 32
 const huge = Metrics { ascent: largest, descent: largest }
+const padding = Padding { left: largest, top: largest, right: largest, bottom: largest }
 
+// Checks a paragraph that has no padding.
 fn check(name: Str, lines: [Line], expected_height: Int, whole_width: Int) {
+  check_each(name, lines, expected_height, _ => (largest, whole_width))
+}
+
+// `widths` gives the width and the whole width of the piece at an index.
+fn check_each(name: Str, lines: [Line], expected_height: Int, widths: fn(Int) -> (Int, Int)) {
   start = Clock.monotonic()
   layout = lay_out(lines, huge, Options { top: 1 << 60, grid: Grid { step: largest } })
   laid_out = Clock.monotonic()
@@ -19,8 +26,10 @@ fn check(name: Str, lines: [Line], expected_height: Int, whole_width: Int) {
   )
 
   if pieces.size != count { panic("a piece is missing") }
-  if pieces.any(piece => piece.bounds.width() != largest) { panic("a piece's width is wrong") }
-  if pieces.any(piece => piece.whole_width != whole_width) { panic("a run's width is wrong") }
+  for at, piece in pieces {
+    if (piece.bounds.width(), piece.whole_width) != widths(at) { panic("a width is wrong") }
+  }
+
   if selection.sum(rect => rect.height()) != expected_height { panic("the height is wrong") }
   if layout.line_at(Int.max_value()) != last { panic("the last line wasn't found") }
 }
@@ -30,6 +39,29 @@ fn nested(period: Int) -> Line {
   var nest = Run.leaf(0, huge, largest)
   for level in 1..count { nest = Run.box(level % period, huge, [nest]) }
   Line { runs: [nest] }
+}
+
+fn check_padded() {
+  metrics = Metrics { ..huge, line_height: largest }
+  leaf = Run.leaf(0, metrics, largest, :raise(largest), padding)
+
+  row = Line { runs: List.filled_by(count, id => Run { ..leaf, id }) }
+  check_each("one long padded line", [row], 4 * largest, _ => (3 * largest, 3 * largest))
+
+  broken = List.filled(count, Line { runs: [leaf] })
+  check_each("one padded run across many lines", broken, count * 4 * largest, at => {
+    (if at == 0 or at == count - 1 { 2 * largest } else { largest }, (count + 2) * largest)
+  })
+
+  var nest = leaf
+  for id in 1..count {
+    nest = Run.box(id, metrics, [nest], :raise(largest), padding)
+  }
+
+  check_each("padded boxes within boxes", [Line { runs: [nest] }], (count + 3) * largest, at => {
+    width = (2 * (count - at) + 1) * largest
+    (width, width)
+  })
 }
 
 fn main() {
@@ -48,4 +80,5 @@ fn main() {
 
   check("boxes with one id", [nested(1)], 2 * largest, largest)
   check("boxes far inside one with their id", [nested(count / 2)], 2 * largest, largest)
+  check_padded()
 }
