@@ -9,7 +9,7 @@ must only panic explicitly
 must terminate
 
 part input, limits, sides, flatten, groups, line, pieces, selection, outline, rules, links
-part proofs/flatten, proofs/groups, proofs/outline, proofs/pieces, proofs/harm
+part proofs/sides, proofs/flatten, proofs/groups, proofs/outline, proofs/pieces, proofs/harm
 
 pub data Options {
   // Where the paragraph starts, such as the bottom of the one before it.
@@ -36,12 +36,17 @@ pub fn lay_out(lines: [Line], font: Metrics, options: Options = Options {}) -> L
   claim if lines_and_runs(lines) <= safe_count { too_large never called }
   claim result.lines.size == lines.size
   claim is_stacked(result.lines, options)
-  claim every at, line in lines { spans_its_runs(result.lines[at], line) }
-  claim every at, line in lines { is_aligned(result.lines[at], entries_in(line), font) }
-  claim every at, line in lines { holds_its_rooms(result.lines[at], entries_in(line)) }
-  claim every at, line in lines { keeps_its_ties(result.lines[at], entries_in(line), font) }
-  claim every at, line in lines { is_tight(result.lines[at], entries_in(line), font) }
-  claim every at, line in lines { stays_by_tallest(result.lines[at], entries_in(line), font) }
+  claim every at, line in lines { spans_its_runs(result.lines[at], line, sides_on(lines, at)) }
+  claim every at in 0..lines.size { is_aligned(result.lines[at], entries_on(lines, at), font) }
+  claim every at in 0..lines.size { holds_its_rooms(result.lines[at], entries_on(lines, at)) }
+  claim every at in 0..lines.size {
+    keeps_its_ties(result.lines[at], entries_on(lines, at), font)
+  }
+
+  claim every at in 0..lines.size { is_tight(result.lines[at], entries_on(lines, at), font) }
+  claim every at in 0..lines.size {
+    stays_by_tallest(result.lines[at], entries_on(lines, at), font)
+  }
 
   sides = side_padding(lines)
   var placed = List<PlacedLine>(), free_from: Int = options.top, next_sides = sides[..]
@@ -50,7 +55,11 @@ pub fn lay_out(lines: [Line], font: Metrics, options: Options = Options {}) -> L
       == if at == 0 { options.top } else { placed[at - 1].bounds.bottom + options.gap }
     invariant free_from <= options.top + lines_and_runs(lines[..at]) * (1 << 34)
     invariant if lines_and_runs(lines) <= safe_count { too_large never called }
+    invariant sides.is_empty() or runs_in(lines[..at]) <= sides.size
+    invariant next_sides == if sides.is_empty() { [] } else { sides[runs_in(lines[..at])..] }
 
+    prove runs_in(lines[..at]) + run_count(line.runs) <= runs_in(lines)
+    proof line_gets_its_sides(lines, at, sides, next_sides)
     prove lines_and_runs(lines[..at]) + 1 + run_count(line.runs) <= lines_and_runs(lines)
     next = place_line(line, next_sides, font, LineTop.of(free_from) else too_large(), options.grid)
     free_from = next.bounds.bottom + options.gap

@@ -18,27 +18,35 @@ data Level { box: Size?, rest: [Run] }
 fn flatten(line: Line, sides: [Sides]) -> Row {
   claim terminates
   claim if run_count(line.runs) <= safe_count { too_large never called }
-  claim result.items.map(entry_of) == entries_in(line)
-  claim result.right == line.left + total_width(line.runs)
+  claim result.items.map(entry_of) == entries_in(line, sides)
+  claim result.right == line.left + total_width(line.runs, sides, 0)
   claim boxes_come_first(result.items)
   claim line.left <= result.right
-  claim every item in result.items { line.left <= item.left <= item.right <= result.right }
+  claim every item in result.items {
+    line.left <= item.left
+      and item.left + item.sides.left + item.sides.right <= item.right <= result.right
+  } by {
+    outline_is_orderly(line.runs, sides, -1, 0, line.left)
+  }
 
   var items = List<Item>(), x: Int = line.left
   var levels: List<Level> = [Level { box: none, rest: line.runs }]
   items.reserve(line.runs.size)
 
-  // What each item will be once its box is closed, and the x at which each level will end.
+  // What each item will be once its box is closed, and the x and index at which each level will
+  // end.
   spec var entries: [Entry] = []
-  spec var ends: [Int] = [line.left + total_width(line.runs)]
+  spec var ends: [Int] = [line.left + total_width(line.runs, sides, 0)]
+  spec var stops: [Int] = [run_count(line.runs)]
   while levels.pop() is some(level) {
     decreases levels.sum(each => 1 + 2 * run_count(each.rest))
-    invariant entries + remaining(levels, items.size, x) == entries_in(line)
-    invariant will_end_at(levels, ends, entries, x)
-    invariant (ends.first() else x) == line.left + total_width(line.runs)
+    invariant entries + remaining(levels, sides, items.size, x) == entries_in(line, sides)
+    invariant will_stop_at(levels, stops, items.size)
+    invariant will_end_at(levels, sides, stops, ends, entries, x)
+    invariant (ends.first() else x) == line.left + total_width(line.runs, sides, 0)
     invariant is_done_or_open(items, entries, levels)
-    invariant x <= line.left + items.size * (1 << 32)
-    invariant line.left <= x and every item in items { line.left <= item.left <= item.right <= x }
+    invariant every end in ends { end <= line.left + total_width(line.runs, sides, 0) }
+    invariant every at, item in items { item.sides == sides_at(sides, at) }
 
     if level.rest.is_empty() {
       if level.box is some(box) {
@@ -47,6 +55,7 @@ fn flatten(line: Line, sides: [Sides]) -> Row {
       }
 
       spec ends = ends[..ends.size - 1]
+      spec stops = stops[..stops.size - 1]
       continue
     }
 
@@ -54,13 +63,14 @@ fn flatten(line: Line, sides: [Sides]) -> Row {
     own = sides.get(items.size) else Sides {}
     left = x
     levels.push(Level { box: level.box, rest: level.rest[1..] })
-    spec entries = entries + [entry_at(run, level.box else -1, left)]
+    spec entries = entries + [entry_at(run, sides, level.box else -1, items.size, left)]
     match run.content {
       :leaf(width) => x = x.checked_add(own.left + width + own.right) else too_large()
       :box(runs) => {
         x = x.checked_add(own.left) else too_large()
         levels.push(Level { box: items.size, rest: runs })
-        spec ends = ends + [left + total_width(runs)]
+        spec ends = ends + [x + total_width(runs, sides, items.size + 1) + own.right]
+        spec stops = stops + [items.size + 1 + run_count(runs)]
       }
     }
 

@@ -11,6 +11,9 @@ type Reach = Int where 0 <= it <= (1 << 60) + (1 << 33)
 // Where a line can start, and still leave room below for the tallest group.
 type LineTop = Int where -(1 << 60) <= it <= 1 << 62
 
+// The most that one run adds to its line's width: a leaf's own, and its padding on both sides.
+const widest_run = 3 << 32
+
 // A paragraph is proved not to overflow if it has at most this many lines and runs, taken together.
 const safe_count = 100_000_000
 

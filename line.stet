@@ -49,17 +49,18 @@ fn place_line(
   claim keeps_contents_together(result.runs)
   claim has_possible_width(result)
   claim is_first_fit(result, free_from, grid)
-  claim spans_its_runs(result, line)
-  claim is_aligned(result, entries_in(line), font)
-  claim holds_its_rooms(result, entries_in(line))
-  claim keeps_its_ties(result, entries_in(line), font)
-  claim is_tight(result, entries_in(line), font)
-  claim stays_by_tallest(result, entries_in(line), font)
+  claim spans_its_runs(result, line, sides)
+  claim is_aligned(result, entries_in(line, sides), font)
+  claim holds_its_rooms(result, entries_in(line, sides))
+  claim keeps_its_ties(result, entries_in(line, sides), font)
+  claim is_tight(result, entries_in(line, sides), font)
+  claim stays_by_tallest(result, entries_in(line, sides), font)
 
-  proof outline_is_orderly(line.runs, -1, 0, line.left)
-  proof outline_keeps_contents_together(line.runs, -1, 0, line.left)
+  proof outline_is_orderly(line.runs, sides, -1, 0, line.left)
+  proof outline_keeps_contents_together(line.runs, sides, -1, 0, line.left)
   Row { items, right } = flatten(line, sides)
   var grouping = group_items(items, font)
+  spec groups = grouping.groups
   top_height = grouping.tallest(:top)
   bottom_height = grouping.tallest(:bottom)
   height = max(top_height, bottom_height)
@@ -75,7 +76,17 @@ fn place_line(
     items[at].placed_on(top + grouping.groups[spot.group].depth(height) - spot.rise)
   })
 
-  PlacedLine { bounds: Rect { left: line.left, top, right, bottom: top + height }, baseline, runs }
+  bounds = Rect { left: line.left, top, right, bottom: top + height }
+  placed = PlacedLine { bounds, baseline, runs }
+  proof stays_by_tallest_group(
+    placed,
+    items,
+    grouping.spots,
+    groups,
+    font,
+    bottom_height > top_height,
+  )
+  placed
 }
 
 // Returns the first position at or below y that a baseline may have.

@@ -69,10 +69,18 @@ spec fn has_part(runs: [Node], id: Int, start: Int, end: Int) -> Bool {
   any at in start..end { is_part(runs, at, id) }
 }
 
+spec fn is_start(runs: [Node], at: Int, id: Int) -> Bool {
+  is_part(runs, at, id) and not has_part(runs, id, 0, at)
+}
+
+spec fn is_end(runs: [Node], at: Int, id: Int) -> Bool {
+  is_part(runs, at, id) and not has_part(runs, id, at + 1, runs.size)
+}
+
 spec fn starts_right(piece: Piece, runs: [Node], at: Int) -> Bool {
   if is_part(runs, at, piece.id) {
     not piece.is_inner
-      and piece.is_first == not has_part(runs, piece.id, 0, at)
+      and piece.is_first == is_start(runs, at, piece.id)
       and piece.offset == width_before(runs, piece.id, at)
   } else {
     piece.is_inner and not piece.is_first and any box in 0..at {
@@ -85,7 +93,7 @@ spec fn starts_right(piece: Piece, runs: [Node], at: Int) -> Bool {
 }
 
 spec fn ends_right(piece: Piece, runs: [Node], at: Int) -> Bool {
-  piece.is_last == (is_part(runs, at, piece.id) and not has_part(runs, piece.id, at + 1, runs.size))
+  piece.is_last == is_end(runs, at, piece.id)
     and piece.whole_width == width_before(runs, piece.id, runs.size)
 }
 

@@ -39,7 +39,7 @@ pub spec fn keeps_contents_together(runs: [PlacedRun]) -> Bool {
 
 // Whether a line is no wider than it would be if all its runs were the widest leaves.
 spec fn has_possible_width(line: PlacedLine) -> Bool {
-  width_of(line.bounds) <= line.runs.size * (1 << 32)
+  width_of(line.bounds) <= line.runs.size * widest_run
 }
 
 pub spec fn never_overlap(lines: [PlacedLine]) -> Bool {
@@ -86,8 +86,9 @@ spec fn follows_parent(align: Align, run: PlacedRun, parent: Metrics, y: Int) ->
 }
 
 // Whether a line begins where it was told to, and is exactly as wide as its runs.
-spec fn spans_its_runs(placed: PlacedLine, line: Line) -> Bool {
-  placed.bounds.left == line.left and placed.bounds.right == line.left + total_width(line.runs)
+spec fn spans_its_runs(placed: PlacedLine, line: Line, sides: [Sides]) -> Bool {
+  placed.bounds.left == line.left
+    and placed.bounds.right == line.left + total_width(line.runs, sides, 0)
 }
 
 spec fn has_shape_of(run: PlacedRun, item: Entry) -> Bool {
@@ -95,6 +96,8 @@ spec fn has_shape_of(run: PlacedRun, item: Entry) -> Bool {
     and (run.parent else -1) == item.parent
     and run.bounds.left == item.left
     and run.bounds.right == item.right
+    and run.content.left == item.left + item.sides.left
+    and run.content.right == item.right - item.sides.right
     and run.content.top == run.baseline - item.metrics.ascent
     and run.content.bottom == run.baseline + item.metrics.descent
     and run.bounds.top == run.content.top - item.padding.top

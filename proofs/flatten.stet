@@ -9,6 +9,7 @@ spec fn entry_of(item: Item) -> Entry {
     align: item.run.align,
     padding: item.run.padding,
     parent: item.parent else -1,
+    sides: item.sides,
     left: item.left,
     right: item.right,
   }
@@ -20,17 +21,43 @@ spec fn boxes_come_first(items: [Item]) -> Bool {
   }
 }
 
+// The width of a level's remaining runs, and of the padding that closes its box.
+spec fn width_left(level: Level, sides: [Sides], start: Int) -> Int {
+  total_width(level.rest, sides, start) + sides_at(sides, level.box else -1).right
+}
+
 // Lists the runs that are still to come, from the innermost level outward.
-spec fn remaining(levels: [Level], start: Int, x: Int) -> [Entry] {
+spec fn remaining(levels: [Level], sides: [Sides], start: Int, x: Int) -> [Entry] {
   level = levels.last() else return []
-  next = outline(level.rest, level.box else -1, start, x)
-  next + remaining(levels[..levels.size - 1], start + next.size, x + total_width(level.rest))
+  next = outline(level.rest, sides, level.box else -1, start, x)
+  next + remaining(
+    levels[..levels.size - 1],
+    sides,
+    start + next.size,
+    x + width_left(level, sides, start),
+  )
+}
+
+// Whether each level's remaining runs will bring the number of items to that level's stop.
+spec fn will_stop_at(levels: [Level], stops: [Int], count: Int) -> Bool {
+  stops.size == levels.size and every at, level in levels {
+    stops[at] == (if at + 1 < stops.size { stops[at + 1] } else { count }) + run_count(level.rest)
+  }
 }
 
 // Whether each level's remaining runs will take x to that level's end, which is its box's right.
-spec fn will_end_at(levels: [Level], ends: [Int], entries: [Entry], x: Int) -> Bool {
-  ends.size == levels.size and every at, level in levels {
-    ends[at] == (if at + 1 < ends.size { ends[at + 1] } else { x }) + total_width(level.rest)
+spec fn will_end_at(
+  levels: [Level],
+  sides: [Sides],
+  stops: [Int],
+  ends: [Int],
+  entries: [Entry],
+  x: Int,
+) -> Bool {
+  ends.size == levels.size and stops.size == levels.size and every at, level in levels {
+    ends[at]
+        == (if at + 1 < ends.size { ends[at + 1] } else { x })
+          + width_left(level, sides, stops[at] - run_count(level.rest))
       and if level.box is some(box) { box < entries.size and entries[box].right == ends[at] }
   }
 }

@@ -76,3 +76,49 @@ spec fn reaches_below(spots: [Spot], items: [Item], font: Metrics, group: Int, b
       and below == room_below(items[at].run.metrics, items[at].run.padding.bottom) - spot.rise
   }
 }
+
+// `is_low` says that the first group was moved to the line's bottom.
+proof fn stays_by_tallest_group(
+  line: PlacedLine,
+  items: [Item],
+  spots: [Spot],
+  groups: [Group],
+  font: Metrics,
+  is_low: Bool,
+) {
+  spec entries = items.map(entry_of)
+  spec height = line.bounds.bottom - line.bounds.top
+
+  require spots.size == items.size, line.runs.size == items.size
+  require covers(groups, spots, items, font), is_numbered(groups, spots, entries)
+  require has_leaders(groups, spots, items)
+  require every index, group in groups {
+    reaches_above(spots, items, font, index, group.above)
+      and reaches_below(spots, items, font, index, group.below)
+  }
+
+  require every group in groups { group.above + group.below <= height }
+  require is_low
+    != any group in groups { group.edge is :top and group.above + group.below == height }
+  require line.baseline == baseline_in(line, groups[0], is_low)
+  require every at, spot in spots {
+    is_at_bottom = if spot.group == 0 { is_low } else { groups[spot.group].edge is :bottom }
+    line.runs[at].baseline == baseline_in(line, groups[spot.group], is_at_bottom) - spot.rise
+  }
+
+  claim stays_by_tallest(line, entries, font)
+
+  prove if is_low {
+    touches_bottom(line, entries, font, 0)
+  } else {
+    touches_top(line, entries, font, 0)
+  }
+
+  prove every index, group in groups {
+    if group.above + group.below == height { touches_bottom(line, entries, font, index) }
+  }
+}
+
+spec fn baseline_in(line: PlacedLine, group: Group, is_at_bottom: Bool) -> Int {
+  if is_at_bottom { line.bounds.bottom - group.below } else { line.bounds.top + group.above }
+}

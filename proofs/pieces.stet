@@ -51,7 +51,7 @@ proof fn nodes_are_orderly(lines: [PlacedLine]) {
   spec runs = nodes_in(lines)
   spec length = lines.sum(line => width_of(line.bounds))
 
-  claim 0 <= length <= runs.size * (1 << 32)
+  claim 0 <= length <= runs.size * widest_run
   claim every run in runs { run.line < lines.size and end_of(run) <= length }
   claim is_nested(runs)
   claim is_orderly(runs)
