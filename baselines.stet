@@ -10,6 +10,7 @@ must terminate
 
 part input, limits, sides, flatten, groups, line, pieces, selection, outline, rules, links
 part proofs/sides, proofs/flatten, proofs/groups, proofs/outline, proofs/pieces, proofs/harm
+part proofs/ends
 
 pub data Options {
   // Where the paragraph starts, such as the bottom of the one before it.
@@ -48,6 +49,18 @@ pub fn lay_out(lines: [Line], font: Metrics, options: Options = Options {}) -> L
     stays_by_tallest(result.lines[at], entries_on(lines, at), font)
   }
 
+  // Whatever fits in the font's leading leaves the lines evenly spaced.
+  claim if options.grid is none {
+    every at in 1..lines.size {
+      (above, below) = (result.lines[at - 1], result.lines[at])
+      if fits_the_font(above, entries_on(lines, at - 1), font)
+          and fits_the_font(below, entries_on(lines, at), font) {
+        below.baseline - above.baseline
+          == max(font.line_height else 0, font.ascent + font.descent) + options.gap
+      }
+    }
+  }
+
   sides = side_padding(lines)
   var placed = List<PlacedLine>(), free_from: Int = options.top, next_sides = sides[..]
   for at, line in lines {
@@ -67,5 +80,23 @@ pub fn lay_out(lines: [Line], font: Metrics, options: Options = Options {}) -> L
     placed.push(next)
   }
 
+  prove every at, line in placed {
+    if fits_the_font(line, entries_on(lines, at), font) { is_the_fonts_room(line, font) }
+  } by {
+    fitting_runs_add_no_height(line, entries_on(lines, at), font)
+  }
+
   Layout { lines: placed }
+}
+
+// However a run is broken, it's padded just where `pieces` says that it starts and ends. Since each
+// id has one start and one end, that's once on each side.
+pub proof fn padding_agrees_with_pieces(lines: [Line], font: Metrics, options: Options) {
+  claim if lay_out(lines, font, options) returns layout and layout.pieces() returns pieces {
+    is_padded_at_its_ends(layout.lines, lines, pieces)
+  }
+
+  if lay_out(lines, font, options) returns layout and layout.pieces() returns pieces {
+    ends_are_padded(layout.lines, lines, font, pieces)
+  }
 }

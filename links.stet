@@ -114,3 +114,18 @@ spec fn agree_where_they_overlap(a: Piece, b: Piece) -> Bool {
     a.offset - a.bounds.left == b.offset - b.bounds.left
   }
 }
+
+// Whether each run has the side padding that it was given if its piece has that end, and else none.
+spec fn is_padded_at_its_ends(placed: [PlacedLine], lines: [Line], pieces: [Piece]) -> Bool {
+  placed.size == lines.size and every index, line in placed {
+    every at, run in line.runs {
+      number = runs_in(lines[..index]) + at
+      pieces.get(number) is some(piece)
+        and all_entries(lines).get(number) is some(given)
+        and run.content.left - run.bounds.left
+          == (if piece.is_first { given.padding.left } else { 0 })
+        and run.bounds.right - run.content.right
+          == (if piece.is_last { given.padding.right } else { 0 })
+    }
+  }
+}

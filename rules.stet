@@ -210,3 +210,9 @@ spec fn stays_by_tallest(line: PlacedLine, items: [Entry], font: Metrics) -> Boo
     touches_bottom(line, items, font, 0)
   }
 }
+
+// Whether every run's room lies within the font's.
+spec fn fits_the_font(line: PlacedLine, items: [Entry], font: Metrics) -> Bool {
+  top = line.baseline - room_above(font, 0)
+  are_rooms_between(line.runs, items, top, line.baseline + room_below(font, 0))
+}

@@ -122,3 +122,13 @@ proof fn stays_by_tallest_group(
 spec fn baseline_in(line: PlacedLine, group: Group, is_at_bottom: Bool) -> Int {
   if is_at_bottom { line.bounds.bottom - group.below } else { line.bounds.top + group.above }
 }
+
+spec fn is_the_fonts_room(line: PlacedLine, font: Metrics) -> Bool {
+  line.bounds.top == line.baseline - room_above(font, 0)
+    and line.bounds.bottom == line.baseline + room_below(font, 0)
+}
+
+proof fn fitting_runs_add_no_height(line: PlacedLine, items: [Entry], font: Metrics) {
+  require is_tight(line, items, font), fits_the_font(line, items, font)
+  claim is_the_fonts_room(line, font)
+}
