@@ -59,16 +59,16 @@ selected: x 60 to 80, y 8 to 27
 selected: x 0 to 10, y 27 to 51
 ```
 
-demo/main.stet is a longer program that draws a paragraph. Build it with `stet build demo/main.stet -o tmp/demo`, and run `tmp/demo > tmp/demo.svg`.
+demo/main.stet is a longer program that draws a paragraph, with a line height and padding. Build it with `stet build demo/main.stet -o tmp/demo`, and run `tmp/demo > tmp/demo.svg`.
 
 ## Using it
-Distances are whole numbers of a unit that you choose, such as 1/64 of a pixel, and y grows downward. A size may be from 0 to 2^32, a grid's step from 1 to 2^32, a shift from -2^32 to 2^32, and a starting coordinate from -2^60 to 2^60. Check a number from outside with `Length.of(n)`, `Step.of(n)`, `Shift.of(n)` or `Coordinate.of(n)`, since passing one that's out of range panics.
+Distances are whole numbers of a unit that you choose, such as 1/64 of a pixel, and y grows downward. A size, such as a width, a line height or a padding, may be from 0 to 2^32, a grid's step from 1 to 2^32, a shift from -2^32 to 2^32, and a starting coordinate from -2^60 to 2^60. Check a number from outside with `Length.of(n)`, `Step.of(n)`, `Shift.of(n)` or `Coordinate.of(n)`, since passing one that's out of range panics.
 
 | Call | What it returns |
 |-|-|
 | `lay_out(lines, font, options)` | A Layout. Every line has room for `font`. The options are the paragraph's `top`, a `gap` between lines, and a `grid` that lines move down to. |
-| `layout.lines` | Each line's `bounds`, `baseline` and `runs`. Those include nested runs, with a box before its contents. |
-| `layout.pieces()` | A piece for each run, in the order to paint them. It says whether the run starts or ends there, and how far along the whole run it is. |
+| `layout.lines` | Each line's `bounds`, `baseline` and `runs`. Those include nested runs, with a box before its contents. A run's `bounds` include its padding, and its `content` is where to draw the letters or the icon. |
+| `layout.pieces()` | A piece for each run, in the order to paint them. It says whether the run starts or ends there, whether it `is_inner`, and how far along the whole run it is. |
 | `layout.selection(a, b)` | A rectangle for each line between two carets. It fails with NoSuchLine if a caret's line doesn't exist. |
 | `layout.line_at(y)` | The index of the line under a pointer. |
 
@@ -88,23 +88,38 @@ A run's parent is the box that it's in, or else the paragraph's font.
 | `:text_top`, `:text_bottom` | Level with its parent's top or bottom |
 | `:top`, `:bottom` | Tied to the line's top or bottom, together with what's inside it. A tied run inside it goes to its own edge |
 
-Runs are set from left to right, so put right-to-left text in visual order first. To pad a box, put a blank leaf at its start or end.
+Runs are set from left to right, so put right-to-left text in visual order first.
+
+### Line height and padding
+```stet
+body = Metrics { ascent: 15, descent: 4, line_height: 24 }
+padding = Padding { left: 4, top: 2, right: 6, bottom: 2 }
+code_span = Run.box(9, body, [Run.leaf(2, body, width: 30)], padding: padding)
+```
+
+The paragraph's font and any run may have a `line_height`, which isn't inherited. The *leading* is the line height less the ascent and descent, or 0 if that's negative or there's no line height. Half of it, rounded down, goes above, and the rest below.
+
+Any run may have `padding`. The top and bottom always apply. The left applies only to its id's start in the paragraph, and the right only to its end, so you can give every part of a broken run the same padding, and get none at the breaks. An inner run gets none at its sides. Padding at the sides takes up width, and a run's bounds and its piece's include all that applies.
+
+A run's *room* above its baseline is its ascent, plus the larger of its upper leading and its top padding, and likewise below. The font has room too, with no padding. Rooms decide how tall a line is, so a superscript or padding that fits in the font's leading moves no line. They're also what a `:top` or `:bottom` run touches its edge with. Every other alignment goes by ascent, descent and x-height alone.
 
 ## What's proved
 Every call returns, as long as memory lasts and no distance overflows:
-- `lay_out` never panics on a paragraph of up to 100 million lines and runs, counted together, whatever their sizes and however deeply they nest.
+- `lay_out` never panics on a paragraph of up to 100 million lines and runs, counted together, whatever their sizes, line heights and padding, and however deeply they nest.
 - `pieces` never panics on up to 100 million runs, whatever their ids and widths.
 - `selection` and `line_at` never panic.
 - `Rect.width` and `Rect.height` return the exact distance between two sides, whenever it fits an Int.
 - Past those limits, the only possible panic is the one that says a distance is too large. No loop runs forever, no index is out of range, and no number wraps around.
 
 Whenever a call returns, at any size:
-- Every run is placed once, with its own id, parent, ascent and descent, and lies inside its line.
-- Runs stand side by side from their line's `left`. A leaf has its own width, and a box or a line is exactly as wide as its contents. No run passes the sides of its box, or overlaps another that's directly in the same box or line.
+- Every run is placed once, with its own id and parent. Its content has its ascent and descent, and its bounds add the padding that applies. Its bounds and its room lie inside its line, and so does the font's room.
+- Runs stand side by side from their line's `left`. A leaf's content has its own width, and a box's content or a line is exactly as wide as the runs in it. No run passes the sides of its box, or overlaps another that's directly in the same box or line.
+- A run has its left padding just if its piece is its id's start, and its right padding just if it's the end. So however a run is broken, it's padded once on each side.
 - Lines never overlap. Each starts right after the gap, or with a grid, as soon as its baseline can be on the grid.
-- A `:baseline` run has exactly its parent's baseline, and a run with any other rule in the table is where that rule puts it.
-- A line is exactly as tall as its tallest tied run (with the contents that move with it), or as the font and all the other runs combined, whichever is more. If a tied run enlarges it, the text stays by the tallest one's edge, and by the top if a top and a bottom run are equally tall.
-- There's one piece for each placed run, in order, with that run's id, line, bounds and baseline. Its ends, offset and whole width follow the rule above for parts and inner runs.
+- A `:baseline` run has exactly its parent's baseline, and a run with any other rule in the table is where that rule puts it, whatever its line height and padding.
+- Going by rooms, a line is exactly as tall as its tallest tied run (with the contents that move with it), or as the font and all the other runs combined, whichever is more. If a tied run enlarges it, the text stays by the tallest one's edge, and by the top if a top and a bottom run are equally tall.
+- With no grid, if every room on two neighboring lines lies within the font's, their baselines are exactly the font's room plus the gap apart.
+- There's one piece for each placed run, in order, with that run's id, line, bounds and baseline. Its ends, `is_inner`, offset and whole width follow the rule above for parts and inner runs.
 - Each id has exactly one start and one end, and its whole width counts no stretch of a line twice. Every piece lies within its whole run: its offset is at least 0, and its offset plus its width is at most its whole width.
 - A selection covers just what's between its carets, at the lines' full height, with no stripes or overlaps. It starts and ends at each caret's x, or at the nearest end of that caret's line, even where it has no width, as a cursor has none. A selection is refused only if a caret's line doesn't exist. `line_at` finds the right line.
 
@@ -114,9 +129,9 @@ The claims are at the top of `lay_out`, `pieces`, `selection` and `line_at`, and
 - The ranges of the four kinds of number. The proofs hold for whatever the types accept, and tests try both ends of each.
 - The default values, `Run.leaf` and `Run.box`.
 - That the limit in the claims is the 100 million given here.
-- Speed. A million runs take about 0.15 s to lay out, whether they're side by side, on a line each, or nested a million deep. Their pieces take about as long again, whatever ids they share.
+- Speed. A million runs take about 0.15 s to lay out, whether they're side by side, on a line each, or nested a million deep, and up to twice that if any has padding at its sides. Their pieces take about 0.1 s more, whatever ids they share.
 
-As a check on the claims themselves, whole layouts are also compared with a separate model: on generated paragraphs, on 81,000 small lines, and on boxes nested 40 deep. Pieces have a model of their own, which is also tried on 117,000 small paragraphs whose runs share ids.
+As a check on the claims themselves, whole layouts are also compared with a separate model: on generated paragraphs, on 81,000 small lines, on as many again with line heights and padding, and on boxes nested 40 deep. Pieces have a model of their own, which is also tried on 117,000 small paragraphs whose runs share ids, with and without padding.
 
 ## What's checked at run time
 - Passing a number that's outside its range panics.
