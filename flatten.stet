@@ -45,8 +45,10 @@ fn flatten(line: Line, sides: [Sides]) -> Row {
     invariant will_end_at(levels, sides, stops, ends, entries, x)
     invariant (ends.first() else x) == line.left + total_width(line.runs, sides, 0)
     invariant is_done_or_open(items, entries, levels)
-    invariant every end in ends { end <= line.left + total_width(line.runs, sides, 0) }
     invariant every at, item in items { item.sides == sides_at(sides, at) }
+
+    // x never passes a level's end, so this is why it can't overflow.
+    invariant every end in ends { end <= line.left + total_width(line.runs, sides, 0) }
 
     if level.rest.is_empty() {
       if level.box is some(box) {

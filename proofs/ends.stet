@@ -38,23 +38,11 @@ spec fn nest_alike(a: [Node], b: [Node]) -> Bool {
   a.size == b.size and every at, run in a { run.id == b[at].id and run.parent == b[at].parent }
 }
 
-proof fn is_within_alike(a: [Node], b: [Node], at: Int, box: Int) {
-  decreases max(at, 0)
-  require nest_alike(a, b)
-  claim is_within(a, at, box) == is_within(b, at, box)
-
-  if a.get(at) is some(run) and 0 <= run.parent < at { is_within_alike(a, b, run.parent, box) }
-}
-
 proof fn ends_are_alike(a: [Node], b: [Node], at: Int, id: Int) {
   require nest_alike(a, b)
   claim is_start(a, at, id) == is_start(b, at, id) and is_end(a, at, id) == is_end(b, at, id)
 
-  prove every part in 0..a.size { is_part(a, part, id) == is_part(b, part, id) } by {
-    prove every box in 0..part { is_within(a, part, box) == is_within(b, part, box) } by {
-      is_within_alike(a, b, part, box)
-    }
-  }
+  prove every part in 0..a.size { is_part(a, part, id) == is_part(b, part, id) }
 }
 
 spec fn are_aligned(placed: [PlacedLine], lines: [Line], font: Metrics) -> Bool {
@@ -104,7 +92,6 @@ proof fn ends_are_padded(placed: [PlacedLine], lines: [Line], font: Metrics, pie
 
   spec given = all_entries(lines).map(unplaced)
   placing_keeps_the_nesting(placed, lines, font, lines.size)
-  prove nest_alike(nodes_in(placed), given)
   prove every at, piece in pieces {
     piece.is_first == is_start(given, at, given[at].id)
       and piece.is_last == is_end(given, at, given[at].id)
