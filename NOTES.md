@@ -1,14 +1,14 @@
 # Notes
 
 ## Open questions about the spec
-None.
+- Should a grid's tolerance be able to move a line up by more than the gap? The ticket for it moves up any line whose miss is at most the tolerance. But if the miss is more than the gap, the line would overlap the one before it, which SPEC.md and rule 2 forbid. So such a line moves down. That means a tolerance does nothing with no gap, and a paragraph that has a line height in place of a gap keeps its hole. Closing that one would take letting a line overlap its neighbor's leading.
 
 ## Rules that must always hold
 1. Nothing sticks out of its line. Every run's room, and the font's, lies within it.
 2. Lines never overlap.
 3. Runs that are aligned to the same baseline get exactly the same baseline coordinate, and every other run is exactly where its rule puts it. Line height and padding never move an untied run's baseline relative to its parent's.
 4. A top- or bottom-aligned item enlarges its line only when it's taller than the rest combined, going by their rooms. No line is taller than its rooms need.
-5. With a grid, every line's baseline is on it, and no line skips a grid line that it could have used.
+5. With a grid, every line's baseline is on it, whatever the tolerance, and no line skips a grid line that it could have used.
 6. A run that crosses lines gets one background piece for each of its parts. Each id has exactly one start and one end, and its whole width counts no stretch of a line twice.
 7. A selection covers what's between its two ends, with no stripes between lines and nothing painted twice.
 8. Runs stand side by side. A leaf has its own width, and a box is as wide as its contents, at any depth, plus the padding that applies at their sides.
@@ -16,11 +16,14 @@ None.
 10. Every piece lies within its whole run: its offset is at least 0, and its offset plus its width is at most its whole width.
 11. Where all the rooms fit within the font's and there's no grid, neighboring baselines are exactly the font's room plus the gap apart.
 12. However a run is broken, it's padded once on the left, at its start, and once on the right, at its end.
+13. A grid's tolerance changes no line's height, and no run's place within its line.
+14. With a tolerance of 0, no line moves up: each starts at or below the end of the gap.
 
 ## Other rules
 - Items that are tied to a line's edges stand side by side, so their heights aren't added. A line is as tall as the tallest of them, or as everything on its own baseline taken together, whichever is more.
 - If a top item and a bottom item are both taller than the text, it stays by the taller one's edge, and at the top if they're equal.
-- Snapping to a grid moves the whole line down, and doesn't make it taller. The slack is a gap between lines.
+- Snapping to a grid moves the whole line, and doesn't make it taller. Moving down adds to the gap above it, and moving up takes from that gap.
+- A line moves up to the nearest grid line if it misses that by no more than both the tolerance and the gap, so it may touch the line before it. Otherwise it moves down. A paragraph's first line never moves up.
 - A box's background covers the box's own reach and padding, as in CSS, even if runs inside it are taller.
 - A third, a fifth or a half of a parent's size is rounded down to a whole unit. A `:middle` run that can't be centered exactly is half a unit low.
 - An empty box still needs room for its own height.
