@@ -15,9 +15,9 @@ part proofs/ends
 pub data Options {
   // Where the paragraph starts, such as the bottom of the one before it.
   top: Coordinate = 0,
-  // The space between one line and the next. A grid may add to it.
+  // The space between one line and the next. A grid may add to it, or take from it.
   gap: Length = 0,
-  // Each line moves down until its baseline is on this grid.
+  // Each line moves down until its baseline is on this grid, or up if that's within its tolerance.
   grid: Grid? = none,
 }
 
@@ -74,7 +74,9 @@ pub fn lay_out(lines: [Line], font: Metrics, options: Options = Options {}) -> L
     prove runs_in(lines[..at]) + run_count(line.runs) <= runs_in(lines)
     proof line_gets_its_sides(lines, at, sides, next_sides)
     prove lines_and_runs(lines[..at]) + 1 + run_count(line.runs) <= lines_and_runs(lines)
-    next = place_line(line, next_sides, font, LineTop.of(free_from) else too_large(), options.grid)
+    top = LineTop.of(free_from) else too_large()
+    gap_above = if at == 0 { 0 } else { options.gap }
+    next = place_line(line, next_sides, font, top, gap_above, options.grid)
     free_from = next.bounds.bottom + options.gap
     if not sides.is_empty() { next_sides = next_sides[next.runs.size..] }
     placed.push(next)

@@ -86,4 +86,10 @@ pub fn Run.box(
 pub data Line { runs: List<Run>, left: Coordinate = 0 }
 
 // Horizontal rules, `step` apart, one of which is at `origin`. They go on in both directions.
-pub data Grid { step: Step, origin: Coordinate = 0 }
+pub data Grid {
+  step: Step,
+  origin: Coordinate = 0,
+  // How far a line may move up to a rule that it just misses, in place of down to the next. It only
+  // moves into the gap above it, so never by more than that, and a paragraph's first line has none.
+  tolerance: Length = 0,
+}

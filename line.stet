@@ -34,12 +34,14 @@ pub data PlacedRun {
 // contents.
 pub data PlacedLine { bounds: Rect, baseline: Int, runs: List<PlacedRun> }
 
-// The line's top is at `free_from`, or as little below it as the grid allows.
+// The line's top is at `free_from`, unless the grid moves it. The line before it ends `gap_above`
+// higher than that.
 fn place_line(
   line: Line,
   sides: [Sides],
   font: Metrics,
   free_from: LineTop,
+  gap_above: Length,
   grid: Grid?,
 ) -> PlacedLine {
   claim if run_count(line.runs) <= safe_count { too_large never called }
@@ -48,7 +50,7 @@ fn place_line(
   claim never_collide(result.runs)
   claim keeps_contents_together(result.runs)
   claim has_possible_width(result)
-  claim is_first_fit(result, free_from, grid)
+  claim is_snapped(result, free_from, gap_above, grid)
   claim spans_its_runs(result, line, sides)
   claim is_aligned(result, entries_in(line, sides), font)
   claim holds_its_rooms(result, entries_in(line, sides))
@@ -69,7 +71,7 @@ fn place_line(
   if bottom_height > top_height { grouping.groups[0].edge = :bottom }
 
   depth = grouping.groups[0].depth(height)
-  baseline = snap_down(free_from + depth, grid)
+  baseline = snap(free_from + depth, gap_above, grid)
   top = baseline - depth
   runs = List.filled_by(items.size, at => {
     spot = grouping.spots[at]
@@ -89,16 +91,19 @@ fn place_line(
   placed
 }
 
-// Returns the first position at or below y that a baseline may have.
-inline fn snap_down(y: Int, grid: Grid?) -> Int {
+// Returns where a baseline goes that would be at y if there were no grid.
+inline fn snap(y: Int, gap_above: Length, grid: Grid?) -> Int {
   claim if grid is some(rules) {
-    (result - rules.origin) % rules.step == 0 and y <= result < y + rules.step
+    (result - rules.origin) % rules.step == 0 and is_right_move(result - y, gap_above, rules)
   } else {
     result == y
   }
 
-  Grid { step, origin } = grid else return y
-  y + (origin - y).floor_mod(step)
+  Grid { step, origin, tolerance } = grid else return y
+  miss = (y - origin).floor_mod(step)
+
+  // Whatever the tolerance, a line that moved up by more than the gap would overlap the one before.
+  if miss <= min(tolerance, gap_above) { y - miss } else { y - miss + step }
 }
 
 inline fn Item.placed_on(self, baseline: Int) -> PlacedRun {

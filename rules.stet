@@ -48,23 +48,30 @@ pub spec fn never_overlap(lines: [PlacedLine]) -> Bool {
   }
 }
 
-// Whether a line's baseline is on the grid, if there is one, and the line is as high as it can be
-// without going above `free_from`.
-spec fn is_first_fit(line: PlacedLine, free_from: Int, grid: Grid?) -> Bool {
+// Whether a line that moved this far down, or up if it's negative, chose the right one of the two
+// grid lines around it. It goes up just if its miss is within both the tolerance and the gap.
+spec fn is_right_move(drop: Int, gap_above: Int, grid: Grid) -> Bool {
+  miss = if drop <= 0 { -drop } else { grid.step - drop }
+  -grid.step < drop < grid.step and (drop <= 0) == (miss <= grid.tolerance and miss <= gap_above)
+}
+
+// Whether a line starts at `free_from`, or with a grid, has moved from there to the right grid
+// line.
+spec fn is_snapped(line: PlacedLine, free_from: Int, gap_above: Int, grid: Grid?) -> Bool {
   match grid {
     some(rules) => (line.baseline - rules.origin) % rules.step == 0
-      and 0 <= line.bounds.top - free_from < rules.step
+      and is_right_move(line.bounds.top - free_from, gap_above, rules)
     none => line.bounds.top == free_from
   }
 }
 
 spec fn is_stacked(lines: [PlacedLine], options: Options) -> Bool {
   every at, line in lines {
-    is_first_fit(
-      line,
-      if at == 0 { options.top } else { lines[at - 1].bounds.bottom + options.gap },
-      options.grid,
-    )
+    if at == 0 {
+      is_snapped(line, options.top, 0, options.grid)
+    } else {
+      is_snapped(line, lines[at - 1].bounds.bottom + options.gap, options.gap, options.grid)
+    }
   }
 }
 

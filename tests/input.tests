@@ -9,7 +9,7 @@ test "a field or argument that's left out has its default" {
     == Metrics { ascent: 1, descent: 0, x_height: none, line_height: none }
   expect Padding {} == Padding { left: 0, top: 0, right: 0, bottom: 0 }
   expect Options {} == Options { top: 0, gap: 0, grid: none }
-  expect Grid { step: 1 } == Grid { step: 1, origin: 0 }
+  expect Grid { step: 1 } == Grid { step: 1, origin: 0, tolerance: 0 }
   expect Line { runs: [] } == Line { runs: [], left: 0 }
 
   by_hand = Run { id: 1, metrics: body, content: :leaf(5) }

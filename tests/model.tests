@@ -4,7 +4,7 @@
 import baselines {
   Align, Grid, Line, Metrics, Options, Padding, PlacedLine, PlacedRun, Run, lay_out,
 }
-import ./helpers { pad, rect }
+import ./helpers { lines_of, pad, rect }
 
 // Returns the ids of the parts among some runs, which are inside boxes with the ids `around`.
 fn part_ids(runs: [Run], around: [Int]) -> List<Int> {
@@ -135,7 +135,8 @@ fn add_runs(edit line: PlacedLine, runs: [Run], parent: Parent) {
   }
 }
 
-fn model_line(line: Line, font: Metrics, free_from: Int, grid: Grid?) -> PlacedLine {
+// `ceiling` is the bottom of the line before this one, or none for a paragraph's first line.
+fn model_line(line: Line, font: Metrics, ceiling: Int?, options: Options) -> PlacedLine {
   (high, low) = extent(font, Padding {}, line.runs, 0)
   var above = -high, below = low
   top_height = tallest_tied(line.runs, :top)
@@ -143,9 +144,12 @@ fn model_line(line: Line, font: Metrics, free_from: Int, grid: Grid?) -> PlacedL
   if bottom_height > max(top_height, above + below) { above = bottom_height - below }
   if top_height > above + below { below = top_height - above }
 
-  var baseline = free_from + above
-  if grid is some(rules) {
-    baseline = rules.origin + (baseline - rules.origin).ceil_div(rules.step) * rules.step
+  var baseline = above + if ceiling is some(bottom) { bottom + options.gap } else { options.top }
+  if options.grid is some(rules) {
+    upper = rules.origin + (baseline - rules.origin).floor_div(rules.step) * rules.step
+    lower = rules.origin + (baseline - rules.origin).ceil_div(rules.step) * rules.step
+    would_be_clear = ceiling is some(bottom) and upper - above >= bottom
+    baseline = if baseline - upper <= rules.tolerance and would_be_clear { upper } else { lower }
   }
 
   bounds = rect(line.left, baseline - above, line.left + line.runs.sum(width_of), baseline + below)
@@ -158,11 +162,11 @@ fn expect_model(lines: [Line], font: Metrics, options: Options) {
   layout = lay_out(lines, font, options)
   expect layout.lines.size == lines.size
 
-  var free_from: Int = options.top
+  var ceiling: Int? = none
   for at, line in trimmed(lines) {
-    expected = model_line(line, font, free_from, options.grid)
+    expected = model_line(line, font, ceiling, options)
     expect layout.lines[at] == expected
-    free_from = expected.bounds.bottom + options.gap
+    ceiling = expected.bounds.bottom
   }
 }
 
@@ -218,6 +222,25 @@ fn expect_model_of_any_three(leaves: [Run], font: Metrics) {
 }
 
 fn holding(run: Run, take runs: List<Run>) -> Run { Run { ..run, content: :box(runs) } }
+
+test "every small grid matches the model, with any small gap and tolerance" {
+  leaves =
+    sizes.map(size => Run.leaf(0, size, 1)) + [Run.leaf(0, Metrics { ascent: 9 }, 1, :bottom)]
+  lines = leaves.flat_map(a => leaves.flat_map(b => lines_of([[a], [b]])))
+  for step in 1..=8 {
+    for tolerance in 0..=9 {
+      for gap in 0..=9 {
+        for top in -4..4 {
+          expect_model(lines, sizes[0], Options {
+            top,
+            gap,
+            grid: Grid { step, origin: 3, tolerance },
+          })
+        }
+      }
+    }
+  }
+}
 
 // Generated boxes are seldom more than a few deep, so this nests them by hand.
 test "deeply nested boxes match the model, with runs before and after each" {

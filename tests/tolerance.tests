@@ -1,0 +1,82 @@
+import baselines { Caret, Grid, Layout, Line, Metrics, Options, Run, lay_out }
+import ./helpers { levels, lines_of, pad, rect, spaced, y_span }
+
+const font = Metrics { ascent: 15, descent: 4 }
+const plain = Run.leaf(1, font, 100)
+const code_span = Run.leaf(2, font, 100, padding: pad(0, 3, 0, 3))
+
+fn leaf(ascent: Int) -> Run { Run.leaf(0, Metrics { ascent, descent: 4 }, 100) }
+
+fn options_with(tolerance: Int) -> Options {
+  Options { gap: 5, grid: Grid { step: 24, tolerance } }
+}
+
+// Gives each run a line of its own.
+fn stack(runs: [Run], options: Options) -> Layout {
+  lay_out(runs.map(run => Line { runs: [run] }), font, options)
+}
+
+test "a line that misses the grid by no more than the tolerance moves up to it" {
+  layout = stack([plain, code_span, plain], options_with(3))
+  expect layout.lines.map(levels) == [(9, 24, 28), (30, 48, 55), (57, 72, 76)]
+  expect layout.pieces().map(piece => y_span(piece.bounds)) == [(9, 28), (30, 55), (57, 76)]
+}
+
+test "selecting and pointing go by where the lines end up" {
+  layout = stack([plain, code_span, plain], options_with(3))
+  expect layout.selection(Caret { line: 0, x: 10 }, Caret { line: 2, x: 20 })
+    == [rect(10, 9, 100, 30), rect(0, 30, 100, 57), rect(0, 57, 20, 76)]
+  expect [29, 30, 56, 57].map(y => layout.line_at(y)) == [0, 1, 1, 2]
+}
+
+test "a line that misses by more than the tolerance moves down" {
+  grid = each(Grid { step: 24, tolerance: 2 }, Grid { step: 24 })
+  expect stack([plain, code_span, plain], Options { gap: 5, grid }).lines.map(levels)
+    == [(9, 24, 28), (54, 72, 79), (105, 120, 124)]
+}
+
+test "a paragraph's first line never moves up" {
+  expect stack([plain, plain], Options { ..options_with(3), top: 10 }).lines.map(levels)
+    == [(33, 48, 52), (57, 72, 76)]
+}
+
+test "a miss is measured the same way above the grid's origin" {
+  options = Options { top: -100, gap: 5, grid: Grid { step: 24, origin: -7, tolerance: 4 } }
+  expect stack([leaf(15), leaf(19), leaf(20)], options).lines.map(levels)
+    == [(-94, -79, -75), (-74, -55, -51), (-27, -7, -3)]
+}
+
+test "a tolerance of more than a step only reaches the nearest grid line" {
+  options = Options { gap: 10, grid: Grid { step: 4, tolerance: 10 } }
+  expect stack([leaf(15), leaf(15), leaf(18)], options).lines.map(levels)
+    == [(1, 16, 20), (29, 44, 48), (58, 76, 80)]
+}
+
+test "shifted and tied runs move up with their line" {
+  superscript = Run.leaf(3, Metrics { ascent: 11, descent: 3 }, 10, :superscript)
+  icon = Run.leaf(4, Metrics { ascent: 22 }, 22, :bottom)
+  line = lay_out(lines_of([[plain], [plain, superscript, icon]]), font, options_with(3)).lines[1]
+  expect levels(line) == (30, 48, 52)
+  expect line.runs[1].baseline == 42
+  expect y_span(line.runs[2].bounds) == (30, 52)
+}
+
+test "a line may move up until it touches the one before, but moves down rather than overlap it" {
+  options = options_with(each(6, 1 << 32))
+  expect stack([plain, leaf(20)], options).lines.map(levels) == [(9, 24, 28), (28, 48, 52)]
+  expect stack([plain, leaf(21)], options).lines.map(levels) == [(9, 24, 28), (51, 72, 76)]
+}
+
+test "with a line height in place of the gap, there's no room to move up into" {
+  options = Options { grid: Grid { step: 24, tolerance: 3 } }
+  expect lay_out(lines_of([[plain], [code_span], [plain]]), spaced, options).lines.map(levels)
+    == [(7, 24, 31), (54, 72, 79), (79, 96, 103)]
+}
+
+test "the largest tolerance covers the largest miss, at either end of the coordinates" {
+  top = each(1 << 60, -(1 << 60))
+  step = 1 << 32
+  options = Options { top, gap: step, grid: Grid { step, origin: -top, tolerance: step } }
+  expect stack([plain, leaf(step - 5)], options).lines.map(line => line.baseline - top)
+    == [step, 2 * step]
+}
