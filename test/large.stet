@@ -1,4 +1,4 @@
-// Lays out a million of the largest runs in each of eight shapes, to show that none of them
+// Lays out a million of the largest runs in each of nine shapes, to show that none of them
 // overflows a position or the stack, or takes quadratic time.
 
 import baselines { Caret, Grid, Line, Metrics, Options, Padding, Run, lay_out }
@@ -7,16 +7,29 @@ const count = 1_000_000
 const largest = 1 << 32
 const huge = Metrics { ascent: largest, descent: largest }
 const padding = Padding { left: largest, top: largest, right: largest, bottom: largest }
+const on_grid = Options { top: 1 << 60, grid: Grid { step: largest } }
 
 // Checks a paragraph that has no padding.
-fn check(name: Str, lines: [Line], expected_height: Int, whole_width: Int) {
-  check_each(name, lines, expected_height, _ => (largest, whole_width))
+fn check(
+  name: Str,
+  lines: [Line],
+  expected_height: Int,
+  whole_width: Int,
+  options: Options = on_grid,
+) {
+  check_each(name, lines, expected_height, _ => (largest, whole_width), options)
 }
 
 // `widths` gives the width and the whole width of the piece at an index.
-fn check_each(name: Str, lines: [Line], expected_height: Int, widths: fn(Int) -> (Int, Int)) {
+fn check_each(
+  name: Str,
+  lines: [Line],
+  expected_height: Int,
+  widths: fn(Int) -> (Int, Int),
+  options: Options = on_grid,
+) {
   start = Clock.monotonic()
-  layout = lay_out(lines, huge, Options { top: 1 << 60, grid: Grid { step: largest } })
+  layout = lay_out(lines, huge, options)
   laid_out = Clock.monotonic()
   pieces = layout.pieces()
   last = lines.size - 1
@@ -73,6 +86,15 @@ fn main() {
 
   broken = List.filled(count, Line { runs: [Run.leaf(0, huge, largest)] })
   check("one run across many lines", broken, count * 2 * largest, count * largest)
+
+  // Each line but the first moves up by the whole gap, which is the largest miss there can be.
+  tolerant = Options {
+    ..on_grid,
+    gap: largest - 1,
+    grid: Grid { step: largest, tolerance: largest },
+  }
+
+  check("many lines that move up", broken, count * 2 * largest, count * largest, tolerant)
 
   var nest = Run.leaf(0, huge, largest, :raise(largest))
   for id in 1..count { nest = Run.box(id, huge, [nest], :raise(largest)) }
