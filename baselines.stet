@@ -10,7 +10,7 @@ must terminate
 
 part input, limits, sides, flatten, groups, line, pieces, selection, outline, rules, links
 part proofs/sides, proofs/flatten, proofs/groups, proofs/outline, proofs/pieces, proofs/harm
-part proofs/ends
+part proofs/ends, proofs/moves
 
 pub data Options {
   // Where the paragraph starts, such as the bottom of the one before it.
@@ -61,6 +61,14 @@ pub fn lay_out(lines: [Line], font: Metrics, options: Options = Options {}) -> L
     }
   }
 
+  // The paragraph never reaches above its top, and no gap loses more than the tolerance. So with
+  // none, no line moves up.
+  claim every line in result.lines { line.bounds.top >= options.top }
+  claim every at in 1..lines.size {
+    result.lines[at].bounds.top - result.lines[at - 1].bounds.bottom
+      >= options.gap - (options.grid?.tolerance else 0)
+  }
+
   sides = side_padding(lines)
   var placed = List<PlacedLine>(), free_from: Int = options.top, next_sides = sides[..]
   for at, line in lines {
@@ -89,6 +97,20 @@ pub fn lay_out(lines: [Line], font: Metrics, options: Options = Options {}) -> L
   }
 
   Layout { lines: placed }
+}
+
+// No option changes a line's height or a run's place within its line, so a grid's tolerance
+// doesn't.
+pub proof fn options_only_move_lines(lines: [Line], font: Metrics, a: Options, b: Options) {
+  claim if lay_out(lines, font, a) returns one and lay_out(lines, font, b) returns other {
+    every at in 0..lines.size { is_only_moved(one.lines[at], other.lines[at]) }
+  }
+
+  if lay_out(lines, font, a) returns one and lay_out(lines, font, b) returns other {
+    prove every at in 0..lines.size { is_only_moved(one.lines[at], other.lines[at]) } by {
+      rules_fix_the_shape(one.lines[at], other.lines[at], entries_on(lines, at), font)
+    }
+  }
 }
 
 // However a run is broken, it's padded just where `pieces` says that it starts and ends. Since each

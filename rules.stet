@@ -75,6 +75,23 @@ spec fn is_stacked(lines: [PlacedLine], options: Options) -> Bool {
   }
 }
 
+spec fn is_lower_by(drop: Int, a: Rect, b: Rect) -> Bool {
+  b.left == a.left and b.top == a.top + drop and b.right == a.right and b.bottom == a.bottom + drop
+}
+
+// Whether one line is just another that has moved up or down as a whole.
+pub spec fn is_only_moved(a: PlacedLine, b: PlacedLine) -> Bool {
+  drop = b.baseline - a.baseline
+  is_lower_by(drop, a.bounds, b.bounds) and b.runs.size == a.runs.size and every at, run in a.runs {
+    moved = b.runs[at]
+    moved.id == run.id
+      and moved.parent == run.parent
+      and moved.baseline == run.baseline + drop
+      and is_lower_by(drop, run.bounds, moved.bounds)
+      and is_lower_by(drop, run.content, moved.content)
+  }
+}
+
 // Whether a run is where its rule puts it, relative to a parent whose baseline is at y.
 spec fn follows_parent(align: Align, run: PlacedRun, parent: Metrics, y: Int) -> Bool {
   match align {
