@@ -74,7 +74,7 @@ pub fn lay_out(lines: [Line], font: Metrics, options: Options = Options {}) -> L
   for at, line in lines {
     invariant free_from
       == if at == 0 { options.top } else { placed[at - 1].bounds.bottom + options.gap }
-    invariant free_from <= options.top + lines_and_runs(lines[..at]) * (1 << 34)
+    invariant options.top <= free_from <= options.top + lines_and_runs(lines[..at]) * (1 << 34)
     invariant if lines_and_runs(lines) <= safe_count { too_large never called }
     invariant sides.is_empty() or runs_in(lines[..at]) <= sides.size
     invariant next_sides == if sides.is_empty() { [] } else { sides[runs_in(lines[..at])..] }
