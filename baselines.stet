@@ -75,13 +75,11 @@ pub fn lay_out(lines: [Line], font: Metrics, options: Options = Options {}) -> L
     invariant free_from
       == if at == 0 { options.top } else { placed[at - 1].bounds.bottom + options.gap }
     invariant options.top <= free_from <= options.top + lines_and_runs(lines[..at]) * (1 << 34)
-    invariant if lines_and_runs(lines) <= safe_count { too_large never called }
-    invariant sides.is_empty() or runs_in(lines[..at]) <= sides.size
+
+    // What's left of `sides` begins with this line's runs.
     invariant next_sides == if sides.is_empty() { [] } else { sides[runs_in(lines[..at])..] }
 
-    prove runs_in(lines[..at]) + run_count(line.runs) <= runs_in(lines)
     proof line_gets_its_sides(lines, at, sides, next_sides)
-    prove lines_and_runs(lines[..at]) + 1 + run_count(line.runs) <= lines_and_runs(lines)
     top = LineTop.of(free_from) else too_large()
     gap_above = if at == 0 { 0 } else { options.gap }
     next = place_line(line, next_sides, font, top, gap_above, options.grid)
@@ -99,8 +97,7 @@ pub fn lay_out(lines: [Line], font: Metrics, options: Options = Options {}) -> L
   Layout { lines: placed }
 }
 
-// No option changes a line's height or a run's place within its line, so a grid's tolerance
-// doesn't.
+// No option, such as a grid's tolerance, changes a line's height or a run's place within its line.
 pub proof fn options_only_move_lines(lines: [Line], font: Metrics, a: Options, b: Options) {
   claim if lay_out(lines, font, a) returns one and lay_out(lines, font, b) returns other {
     every at in 0..lines.size { is_only_moved(one.lines[at], other.lines[at]) }

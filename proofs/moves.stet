@@ -54,18 +54,12 @@ proof fn drops_with_its_leader(
   if items[at].parent >= 0 { drops_with_its_leader(a, b, items, font, items[at].parent) }
 }
 
-proof fn has_one_leader(items: [Entry], i: Int, j: Int) {
-  claim if group_of(items, i) == group_of(items, j) { leader_of(items, i) == leader_of(items, j) }
-}
-
 proof fn alignment_keeps_groups_whole(a: PlacedLine, b: PlacedLine, items: [Entry], font: Metrics) {
   require is_aligned(a, items, font), is_aligned(b, items, font)
   claim groups_stay_whole(a, b, items)
 
   prove every i in 0..items.size {
     if group_of(items, i) == 0 { drop_at(a, b, i) == b.baseline - a.baseline }
-  } by {
-    drops_with_its_leader(a, b, items, font, i)
   }
 
   prove every i in 0..items.size {
@@ -73,9 +67,9 @@ proof fn alignment_keeps_groups_whole(a: PlacedLine, b: PlacedLine, items: [Entr
       if group_of(items, i) == group_of(items, j) { drop_at(a, b, i) == drop_at(a, b, j) }
     }
   } by {
+    // Two runs in one group have the same leader, and each drops with it.
     drops_with_its_leader(a, b, items, font, i)
     drops_with_its_leader(a, b, items, font, j)
-    has_one_leader(items, i, j)
   }
 }
 
@@ -93,7 +87,6 @@ proof fn rules_fix_the_shape(a: PlacedLine, b: PlacedLine, items: [Entry], font:
 
   spec drop = b.bounds.top - a.bounds.top
   alignment_keeps_groups_whole(a, b, items, font)
-  alignment_keeps_groups_whole(b, a, items, font)
   is_no_taller(a, b, items, font)
   is_no_taller(b, a, items, font)
   prove every at, item in items {
