@@ -62,11 +62,11 @@ selected: x 0 to 10, y 27 to 51
 demo/main.stet is a longer program that draws a paragraph, with a line height and padding. Build it with `stet build demo/main.stet -o tmp/demo`, and run `tmp/demo > tmp/demo.svg`.
 
 ## Using it
-Distances are whole numbers of a unit that you choose, such as 1/64 of a pixel, and y grows downward. A size, such as a width, a line height or a padding, may be from 0 to 2^32, a grid's step from 1 to 2^32, a shift from -2^32 to 2^32, and a starting coordinate from -2^60 to 2^60. Check a number from outside with `Length.of(n)`, `Step.of(n)`, `Shift.of(n)` or `Coordinate.of(n)`, since passing one that's out of range panics.
+Distances are whole numbers of a unit that you choose, such as 1/64 of a pixel, and y grows downward. A size, such as a width, a line height, a padding or a tolerance, may be from 0 to 2^32, a grid's step from 1 to 2^32, a shift from -2^32 to 2^32, and a starting coordinate from -2^60 to 2^60. Check a number from outside with `Length.of(n)`, `Step.of(n)`, `Shift.of(n)` or `Coordinate.of(n)`, since passing one that's out of range panics.
 
 | Call | What it returns |
 |-|-|
-| `lay_out(lines, font, options)` | A Layout. Every line has room for `font`. The options are the paragraph's `top`, a `gap` between lines, and a `grid` that lines move down to. |
+| `lay_out(lines, font, options)` | A Layout. Every line has room for `font`. The options are the paragraph's `top`, a `gap` between lines, and a `grid` that lines move down to, or up to within its `tolerance`. |
 | `layout.lines` | Each line's `bounds`, `baseline` and `runs`. Those include nested runs, with a box before its contents. A run's `bounds` include its padding, and its `content` is where to draw the letters or the icon. |
 | `layout.pieces()` | A piece for each run, in the order to paint them. It says whether the run starts or ends there, whether it `is_inner`, and how far along the whole run it is. |
 | `layout.selection(a, b)` | A rectangle for each line between two carets. It fails with NoSuchLine if a caret's line doesn't exist. |
@@ -103,6 +103,20 @@ Any run may have `padding`. The top and bottom always apply. The left applies on
 
 A run's *room* above its baseline is its ascent, plus the larger of its upper leading and its top padding, and likewise below. The font has room too, with no padding. Rooms decide how tall a line is, so a superscript or padding that fits in the font's leading moves no line. They're also what a `:top` or `:bottom` run touches its edge with. Every other alignment goes by ascent, descent and x-height alone.
 
+### A grid's tolerance
+```stet
+options = Options { gap: 5, grid: Grid { step: 24, tolerance: 3 } }
+```
+
+Text that's 19 tall fits that grid exactly. A code span that's padded by 3 above and below makes its line miss the grid by 3, and the next line too. With no tolerance, each of them drops to the next grid line, which leaves baselines at 24, 72 and 120. With this one, they're at 24, 48 and 72.
+
+A line's *miss* is how far its baseline would be below the nearest grid line at or above it, if the line began right after the gap.
+- If the miss is at most the `tolerance`, which is 0 by default, and also at most the `gap`, the line moves up by the miss. Otherwise it moves down to the next grid line. A line whose miss is 0 stays where it is.
+- A paragraph's first line never moves up.
+- A line moves as a whole, with its runs and their pieces. The next line is placed from where it ends up, and selecting and pointing go by the new places.
+
+**A tolerance needs a gap.** Lines never overlap, so a line can only move up into the gap above it, and never into the leading of the line before. If you space your lines by a line height, give some of it to the gap: a line height of 21 and a gap of 3, say, in place of a line height of 24.
+
 ## What's proved
 Every call returns, as long as memory lasts and no distance overflows:
 - `lay_out` never panics on a paragraph of up to 100 million lines and runs, counted together, whatever their sizes, line heights and padding, and however deeply they nest.
@@ -115,7 +129,9 @@ Whenever a call returns, at any size:
 - Every run is placed once, with its own id and parent. Its content has its ascent and descent, and its bounds add the padding that applies. Its bounds and its room lie inside its line, and so does the font's room.
 - Runs stand side by side from their line's `left`. A leaf's content has its own width, and a box's content or a line is exactly as wide as the runs in it. No run passes the sides of its box, or overlaps another that's directly in the same box or line.
 - A run has its left padding just if its piece is its id's start, and its right padding just if it's the end. So however a run is broken, it's padded once on each side.
-- Lines never overlap. Each starts right after the gap, or with a grid, as soon as its baseline can be on the grid.
+- Lines never overlap, and none starts above the paragraph's `top`. With no grid, each starts right after the gap.
+- With a grid, every line's baseline is on it, whatever the tolerance. A line moves up by its miss just if that's within both the tolerance and the gap and it isn't the first line, and otherwise starts as soon as its baseline can be on the grid. No gap loses more than the tolerance, so with a tolerance of 0, no line moves up.
+- No option, such as the tolerance, changes a line's height or a run's place within its line.
 - A `:baseline` run has exactly its parent's baseline, and a run with any other rule in the table is where that rule puts it, whatever its line height and padding.
 - Going by rooms, a line is exactly as tall as its tallest tied run (with the contents that move with it), or as the font and all the other runs combined, whichever is more. If a tied run enlarges it, the text stays by the tallest one's edge, and by the top if a top and a bottom run are equally tall.
 - With no grid, if every room on two neighboring lines lies within the font's, their baselines are exactly the font's room plus the gap apart.
@@ -131,7 +147,7 @@ The claims are at the top of `lay_out`, `pieces`, `selection` and `line_at`, and
 - That the limit in the claims is the 100 million given here.
 - Speed. A million runs take about 0.15 s to lay out, whether they're side by side, on a line each, or nested a million deep, and up to twice that if any has padding at its sides. Their pieces take about 0.1 s more, whatever ids they share.
 
-As a check on the claims themselves, whole layouts are also compared with a separate model: on generated paragraphs, on 81,000 small lines, on as many again with line heights and padding, and on boxes nested 40 deep. Pieces have a model of their own, which is also tried on 117,000 small paragraphs whose runs share ids, with and without padding.
+As a check on the claims themselves, whole layouts are also compared with a separate model: on generated paragraphs, on 81,000 small lines, on as many again with line heights and padding, on 6,400 small choices of grid, tolerance, gap and top, and on boxes nested 40 deep. Pieces have a model of their own, which is also tried on 117,000 small paragraphs whose runs share ids, with and without padding.
 
 ## What's checked at run time
 - Passing a number that's outside its range panics.

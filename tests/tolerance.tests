@@ -73,6 +73,13 @@ test "with a line height in place of the gap, there's no room to move up into" {
     == [(7, 24, 31), (54, 72, 79), (79, 96, 103)]
 }
 
+test "a line height that gives some of its leading to the gap has that room" {
+  options = Options { gap: 3, grid: Grid { step: 24, tolerance: 3 } }
+  layout =
+    lay_out(lines_of([[plain], [code_span], [plain]]), Metrics { ..font, line_height: 21 }, options)
+  expect layout.lines.map(levels) == [(8, 24, 29), (30, 48, 55), (56, 72, 77)]
+}
+
 test "the largest tolerance covers the largest miss, at either end of the coordinates" {
   top = each(1 << 60, -(1 << 60))
   step = 1 << 32
