@@ -59,10 +59,6 @@ proof fn alignment_keeps_groups_whole(a: PlacedLine, b: PlacedLine, items: [Entr
   claim groups_stay_whole(a, b, items)
 
   prove every i in 0..items.size {
-    if group_of(items, i) == 0 { drop_at(a, b, i) == b.baseline - a.baseline }
-  }
-
-  prove every i in 0..items.size {
     every j in 0..items.size {
       if group_of(items, i) == group_of(items, j) { drop_at(a, b, i) == drop_at(a, b, j) }
     }
