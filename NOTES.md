@@ -8,7 +8,7 @@
 2. Lines never overlap.
 3. Runs that are aligned to the same baseline get exactly the same baseline coordinate, and every other run is exactly where its rule puts it. Line height and padding never move an untied run's baseline relative to its parent's.
 4. A top- or bottom-aligned item enlarges its line only when it's taller than the rest combined, going by their rooms. No line is taller than its rooms need.
-5. With a grid, every line's baseline is on it, whatever the tolerance, and no line skips a grid line that it could have used.
+5. With a grid, every line's baseline is on it, whatever the tolerance, and no line moves down past a grid line that it could have used.
 6. A run that crosses lines gets one background piece for each of its parts. Each id has exactly one start and one end, and its whole width counts no stretch of a line twice.
 7. A selection covers what's between its two ends, with no stripes between lines and nothing painted twice.
 8. Runs stand side by side. A leaf has its own width, and a box is as wide as its contents, at any depth, plus the padding that applies at their sides.
@@ -23,7 +23,6 @@
 - Items that are tied to a line's edges stand side by side, so their heights aren't added. A line is as tall as the tallest of them, or as everything on its own baseline taken together, whichever is more.
 - If a top item and a bottom item are both taller than the text, it stays by the taller one's edge, and at the top if they're equal.
 - Snapping to a grid moves the whole line, and doesn't make it taller. Moving down adds to the gap above it, and moving up takes from that gap.
-- A line moves up to the nearest grid line if it misses that by no more than both the tolerance and the gap, so it may touch the line before it. Otherwise it moves down. A paragraph's first line never moves up.
 - A box's background covers the box's own reach and padding, as in CSS, even if runs inside it are taller.
 - A third, a fifth or a half of a parent's size is rounded down to a whole unit. A `:middle` run that can't be centered exactly is half a unit low.
 - An empty box still needs room for its own height.
