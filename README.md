@@ -128,18 +128,21 @@ Every call returns, as long as memory lasts and no distance overflows:
 Whenever a call returns, at any size:
 - Every run is placed once, with its own id and parent. Its content has its ascent and descent, and its bounds add the padding that applies. Its bounds and its room lie inside its line, and so does the font's room.
 - Runs stand side by side from their line's `left`. A leaf's content has its own width, and a box's content or a line is exactly as wide as the runs in it. No run passes the sides of its box, or overlaps another that's directly in the same box or line.
-- A run has its left padding just if its piece is its id's start, and its right padding just if it's the end. So however a run is broken, it's padded once on each side.
+- However a run is broken, its start gets its left padding and its end gets its right padding. No other run with its id is padded at those sides.
 - Lines never overlap, and none starts above the paragraph's `top`. With no grid, each starts right after the gap.
-- With a grid, every line's baseline is on it, whatever the tolerance. A line moves up by its miss just if that's within both the tolerance and the gap and it isn't the first line, and otherwise starts as soon as its baseline can be on the grid. No gap loses more than the tolerance, so with a tolerance of 0, no line moves up.
+- With a grid, every line's baseline is on it, whatever the tolerance. Any line but the first moves up by its miss if that's within both the tolerance and the gap. Every other line moves down just far enough to be on the grid.
+- No gap loses more than the tolerance, so with a tolerance of 0, no line moves up.
 - No option, such as the tolerance, changes a line's height or a run's place within its line.
-- A `:baseline` run has exactly its parent's baseline, and a run with any other rule in the table is where that rule puts it, whatever its line height and padding.
-- Going by rooms, a line is exactly as tall as its tallest tied run (with the contents that move with it), or as the font and all the other runs combined, whichever is more. If a tied run enlarges it, the text stays by the tallest one's edge, and by the top if a top and a bottom run are equally tall.
+- A `:baseline` run has exactly its parent's baseline. Every run that isn't tied to an edge is where its rule puts it relative to its parent, whatever its line height and padding.
+- A tied run, which is a `:top` or `:bottom` one, is measured by its room, together with the rooms of the contents that move with it. That's what touches the line's edge.
+- A line is exactly as tall as its tallest tied run, or as the rooms of the font and all the other runs combined, whichever is more. If a tied run enlarges it, the text stays by the tallest one's edge, and by the top if a top and a bottom run are equally tall.
 - With no grid, if every room on two neighboring lines lies within the font's, their baselines are exactly the font's room plus the gap apart.
 - There's one piece for each placed run, in order, with that run's id, line, bounds and baseline. Its ends, `is_inner`, offset and whole width follow the rule above for parts and inner runs.
 - Each id has exactly one start and one end, and its whole width counts no stretch of a line twice. Every piece lies within its whole run: its offset is at least 0, and its offset plus its width is at most its whole width.
-- A selection covers just what's between its carets, at the lines' full height, with no stripes or overlaps. It starts and ends at each caret's x, or at the nearest end of that caret's line, even where it has no width, as a cursor has none. A selection is refused only if a caret's line doesn't exist. `line_at` finds the right line.
+- A selection covers just what's between its carets, at the lines' full height, with no stripes or overlaps. It starts and ends at its carets, and a caret that's past an end of its line counts as being at that end. So two equal carets give the place for a cursor. A selection is refused only if a caret's line doesn't exist.
+- `line_at` gives the line that y is in, and a gap belongs to the line above it. Above the paragraph it gives the first line, and below it the last. It gives none only if there are no lines.
 
-The claims are at the top of `lay_out`, `pieces`, `selection` and `line_at`, and under `Layout`. `stet prove --list-claims` prints them.
+Most of the claims are in baselines.stet, or at the top of `pieces`, `selection` and `line_at`. `stet prove --list-claims` prints them.
 
 ## What's only tested
 - The ranges of the four kinds of number. The proofs hold for whatever the types accept, and tests try both ends of each.
