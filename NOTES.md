@@ -15,9 +15,11 @@
 9. A paragraph of up to 100 million lines and runs is laid out, and gives its pieces, without a panic, whatever their ids, widths, line heights and padding. A distance that's too large panics, and never wraps around.
 10. Every piece lies within its whole run: its offset is at least 0, and its offset plus its width is at most its whole width.
 11. Where all the rooms fit within the font's and there's no grid, neighboring baselines are exactly the font's room plus the gap apart.
-12. However a run is broken, it's padded once on the left, at its start, and once on the right, at its end.
+12. However a run is broken, it's padded once by its left padding, at its start, and once by its right padding, at its end.
 13. A grid's tolerance changes no line's height, and no run's place within its line.
 14. With a tolerance of 0, no line moves up: each starts at or below the end of the gap.
+15. A line is read from its first run to its last, toward larger x. For a right-to-left paragraph that's passed and drawn as README.md says, a selection highlights just the text between its carets, and a broken run is padded only at its real ends.
+16. Every example in README.md gives what README.md says it does.
 
 ## Other rules
 - Items that are tied to a line's edges stand side by side, so their heights aren't added. A line is as tall as the tallest of them, or as everything on its own baseline taken together, whichever is more.

@@ -88,8 +88,6 @@ A run's parent is the box that it's in, or else the paragraph's font.
 | `:text_top`, `:text_bottom` | Level with its parent's top or bottom |
 | `:top`, `:bottom` | Tied to the line's top or bottom, together with what's inside it. A tied run inside it goes to its own edge |
 
-Runs are set from left to right, so put right-to-left text in visual order first.
-
 ### Line height and padding
 ```stet
 body = Metrics { ascent: 15, descent: 4, line_height: 24 }
@@ -116,6 +114,59 @@ A line's *miss* is how far its baseline would be below the nearest grid line at 
 - A line moves as a whole, with its runs and their pieces. The next line is placed from where it ends up, and selecting and pointing go by the new places.
 
 **A tolerance needs a gap.** Lines never overlap, so a line can only move up into the gap above it, and never into the leading of the line before. If you space your lines by a line height, give some of it to the gap: a line height of 21 and a gap of 3, say, in place of a line height of 24.
+
+### Right-to-left text
+A line is read from its first run to its last, toward larger x. So pass a right-to-left paragraph in reading order, and draw it mirrored about its right margin, with x at `margin - x`. Mirror the carets the same way. That only moves rectangles: the letters inside them are drawn as usual.
+
+A line's `left` and a run's left padding are on the side where reading starts, which is then the page's right. So are a run's start, and the point that its offsets count from.
+
+```stet
+import local/baselines { Caret, Line, Metrics, Padding, Rect, Run }
+
+// Returns where to draw a rectangle from the layout.
+fn on_page(rect: Rect, margin: Int) -> Rect {
+  Rect { ..rect, left: margin - rect.right, right: margin - rect.left }
+}
+
+// Returns the caret for a pointer that's at x on the page.
+fn caret_at(line: Int, x: Int, margin: Int) -> Caret { Caret { line, x: margin - x } }
+
+fn main() {
+  margin = 134
+  body = Metrics { ascent: 15, descent: 4 }
+  link = Run.leaf(9, body, width: 30, padding: Padding { left: 4, right: 4 })
+
+  // The link starts at the end of the first line, and ends at the start of the second.
+  lines = [
+    Line { runs: [Run.leaf(1, body, width: 100), link] },
+    Line { runs: [link, Run.leaf(2, body, width: 100)] },
+  ]
+
+  layout = baselines.lay_out(lines, body)
+  for run in layout.lines.flat_map(line => line.runs).filter(run => run.id == link.id) {
+    (bounds, letters) = (on_page(run.bounds, margin), on_page(run.content, margin))
+    Console.print(
+      "link: x {bounds.left} to {bounds.right}, letters {letters.left} to {letters.right}"
+    )
+  }
+
+  selection = layout.selection(caret_at(0, 20, margin), caret_at(1, 120, margin))
+  for rect in selection.map(rect => on_page(rect, margin)) {
+    Console.print("selected: x {rect.left} to {rect.right}, y {rect.top} to {rect.bottom}")
+  }
+}
+```
+
+It prints:
+
+```text
+link: x 0 to 34, letters 0 to 30
+link: x 100 to 134, letters 104 to 134
+selected: x 0 to 20, y 0 to 19
+selected: x 120 to 134, y 19 to 38
+```
+
+**A paragraph has only one direction.** Where one mixes directions, a selection or a broken run that starts or ends in text going the other way can come out wrong.
 
 ## What's proved
 Every call returns, as long as memory lasts and no distance overflows:
@@ -148,6 +199,8 @@ Most of the claims are in baselines.stet, or at the top of `pieces`, `selection`
 - The ranges of the four kinds of number. The proofs hold for whatever the types accept, and tests try both ends of each.
 - The default values, `Run.leaf` and `Run.box`.
 - That the limit in the claims is the 100 million given here.
+- The examples on this page, which are run from examples/.
+- Mirroring. Generated right-to-left paragraphs are drawn as in the example, and their selections and padding are compared with a model that sets text from the right.
 - Speed. A million runs take about 0.15 s to lay out, whether they're side by side, on a line each, or nested a million deep, and up to twice that if any has padding at its sides. Their pieces take about 0.1 s more, whatever ids they share.
 
 As a check on the claims themselves, whole layouts are also compared with a separate model: on generated paragraphs, on 81,000 small lines, on as many again with line heights and padding, on 6,400 small choices of grid, tolerance, gap and top, and on boxes nested 40 deep. Pieces have a model of their own, which is also tried on 117,000 small paragraphs whose runs share ids, with and without padding.

@@ -1,7 +1,8 @@
 // Aligns text runs, icons and nested inline boxes vertically, within lines that are already broken.
 //
 // Every distance is a whole number of a unit that the caller chooses, such as 1/64 of a pixel, so
-// that equal positions are exactly equal. x grows to the right, and y grows downward.
+// that equal positions are exactly equal. y grows downward, and x grows the way that the text is
+// read. So a right-to-left paragraph is passed in reading order, and drawn mirrored.
 
 pub module
 

@@ -82,7 +82,8 @@ pub fn Run.box(
   Run { id, metrics, content: :box(runs), align, padding }
 }
 
-// The runs are set side by side, from `left` toward the right.
+// The runs are in reading order, and are set side by side from `left` toward larger x. Here and in
+// Padding, `left` is the side where reading starts, even if the caller draws it on the right.
 pub data Line { runs: List<Run>, left: Coordinate = 0 }
 
 // Horizontal rules, `step` apart, one of which is at `origin`. They go on in both directions.

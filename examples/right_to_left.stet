@@ -1,21 +1,12 @@
-import baselines { Caret, Line, Metrics, Padding, Run }
+import baselines { Caret, Line, Metrics, Padding, Rect, Run }
 
-// Puts each line's runs in visual order, against the right margin.
-fn in_visual_order(lines: [Line], font: Metrics, margin: Int) -> List<Line> {
-  var visual = lines.map(line => Line { runs: reversed(line.runs) })
-  for at, placed in baselines.lay_out(visual, font).lines {
-    visual[at].left = margin - lines[at].left - placed.bounds.width()
-  }
-
-  visual
+// Returns where to draw a rectangle from the layout.
+fn on_page(rect: Rect, margin: Int) -> Rect {
+  Rect { ..rect, left: margin - rect.right, right: margin - rect.left }
 }
 
-fn reversed(runs: [Run]) -> List<Run> {
-  runs.reversed().map(run => match run.content {
-    :leaf(_) => run
-    :box(inside) => Run { ..run, content: :box(reversed(inside)) }
-  })
-}
+// Returns the caret for a pointer that's at x on the page.
+fn caret_at(line: Int, x: Int, margin: Int) -> Caret { Caret { line, x: margin - x } }
 
 fn main() {
   margin = 134
@@ -28,15 +19,16 @@ fn main() {
     Line { runs: [link, Run.leaf(2, body, width: 100)] },
   ]
 
-  layout = baselines.lay_out(in_visual_order(lines, body, margin), body)
+  layout = baselines.lay_out(lines, body)
   for run in layout.lines.flat_map(line => line.runs).filter(run => run.id == link.id) {
-    (bounds, letters) = (run.bounds, run.content)
+    (bounds, letters) = (on_page(run.bounds, margin), on_page(run.content, margin))
     Console.print(
       "link: x {bounds.left} to {bounds.right}, letters {letters.left} to {letters.right}"
     )
   }
 
-  for rect in layout.selection(Caret { line: 0, x: 20 }, Caret { line: 1, x: 120 }) {
+  selection = layout.selection(caret_at(0, 20, margin), caret_at(1, 120, margin))
+  for rect in selection.map(rect => on_page(rect, margin)) {
     Console.print("selected: x {rect.left} to {rect.right}, y {rect.top} to {rect.bottom}")
   }
 }

@@ -1,7 +1,8 @@
 // Checks what's on the page when right-to-left text is passed and drawn as README.md says.
 
-import baselines { Rect }
 import system { FakeStdout }
+import ../tests/helpers { x_span }
+import ../tests/readme { expect_shown }
 
 test "the example pads its link's ends, and selects what's between its carets"
     with Console = FakeStdout.new() {
@@ -12,6 +13,7 @@ test "the example pads its link's ends, and selects what's between its carets"
     "selected: x 0 to 20, y 0 to 19",
     "selected: x 120 to 134, y 19 to 38",
   ]
+  expect_shown("right_to_left.stet", Console.out)
 }
 
 const font = Metrics { ascent: 15, descent: 4 }
@@ -22,13 +24,29 @@ data Picture { bounds: List<Rect>, contents: List<Rect>, selection: List<Rect> }
 // Draws a paragraph as the example does. Its runs are given in reading order, and each pointer is a
 // line and an x on the page.
 fn draw(lines: [Line], margin: Int, a: (Int, Int), b: (Int, Int)) -> Picture {
-  layout = baselines.lay_out(in_visual_order(lines, font, margin), font)
+  layout = baselines.lay_out(lines, font)
   runs = layout.lines.flat_map(line => line.runs)
+  selection = layout.selection(caret_at(a.0, a.1, margin), caret_at(b.0, b.1, margin))
   Picture {
-    bounds: runs.map(run => run.bounds),
-    contents: runs.map(run => run.content),
-    selection: layout.selection(Caret { line: a.0, x: a.1 }, Caret { line: b.0, x: b.1 }),
+    bounds: runs.map(run => on_page(run.bounds, margin)),
+    contents: runs.map(run => on_page(run.content, margin)),
+    selection: selection.map(rect => on_page(rect, margin)),
   }
+}
+
+test "a line's `left` and a run's left padding are on the side where reading starts" {
+  link = Run.leaf(9, font, 30, padding: Padding { left: 2, right: 6 })
+  lines = [
+    Line { runs: [Run.leaf(1, font, 100), link], left: 10 },
+    Line { runs: [link, Run.leaf(2, font, 100)] },
+  ]
+  picture = draw(lines, 200, (0, 0), (0, 0))
+  expect picture.bounds[1..3].map(x_span) == [(58, 90), (164, 200)]
+  expect picture.contents[1..3].map(x_span) == [(58, 88), (170, 200)]
+
+  pieces = baselines.lay_out(lines, font).pieces()[1..3]
+  expect pieces.map(piece => (x_span(on_page(piece.bounds, 200)), piece.is_first, piece.is_last))
+    == [((58, 90), true, false), ((164, 200), false, true)]
 }
 
 type Small = Int where 0 <= it <= 3
@@ -112,7 +130,7 @@ test "any selection is just what's read between its carets" (
   cells = typeset(rows, margin, before, after)
   carets = pointers.map(pointer => {
     line = pointer.line % rows.size
-    (line, margin - rows[line].indent - pointer.along)
+    (line, Int(margin) - rows[line].indent - pointer.along)
   })
 
   // Before a caret, a reader passes the lines above it, and then the cells to its right.
