@@ -19,7 +19,8 @@
 13. A grid's tolerance changes no line's height, and no run's place within its line.
 14. With a tolerance of 0, no line moves up: each starts at or below the end of the gap.
 15. A line is read from its first run to its last, toward larger x. For a right-to-left paragraph that's passed and drawn as README.md says, a selection highlights just the text between its carets, and a broken run is padded only at its real ends.
-16. Every example in README.md gives what README.md says it does.
+16. Each call of `lay_out` is one whole paragraph.
+17. Every example in README.md gives what README.md says it does.
 
 ## Other rules
 - Items that are tied to a line's edges stand side by side, so their heights aren't added. A line is as tall as the tallest of them, or as everything on its own baseline taken together, whichever is more.

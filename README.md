@@ -66,7 +66,7 @@ Distances are whole numbers of a unit that you choose, such as 1/64 of a pixel, 
 
 | Call | What it returns |
 |-|-|
-| `lay_out(lines, font, options)` | A Layout. Every line has room for `font`. The options are the paragraph's `top`, a `gap` between lines, and a `grid` that lines move down to, or up to within its `tolerance`. |
+| `lay_out(lines, font, options)` | A Layout of one whole paragraph. Every line has room for `font`. The options are the paragraph's `top`, a `gap` between lines, and a `grid` that lines move down to, or up to within its `tolerance`. |
 | `layout.lines` | Each line's `bounds`, `baseline` and `runs`. Those include nested runs, with a box before its contents. A run's `bounds` include its padding, and its `content` is where to draw the letters or the icon. |
 | `layout.pieces()` | A piece for each run, in the order to paint them. It says whether the run starts or ends there, whether it `is_inner`, and how far along the whole run it is. |
 | `layout.selection(a, b)` | A rectangle for each line between two carets. It fails with NoSuchLine if a caret's line doesn't exist. |
@@ -114,6 +114,54 @@ A line's *miss* is how far its baseline would be below the nearest grid line at 
 - A line moves as a whole, with its runs and their pieces. The next line is placed from where it ends up, and selecting and pointing go by the new places.
 
 **A tolerance needs a gap.** Lines never overlap, so a line can only move up into the gap above it, and never into the leading of the line before. If you space your lines by a line height, give some of it to the gap: a line height of 21 and a gap of 3, say, in place of a line height of 24.
+
+### Pages and edits
+**Each call of `lay_out` is one whole paragraph.** If you split one between calls, a run that crosses the split is padded there and gets a second start and end, so it looks like two. On a grid, baselines can move too, since a call's first line never moves up.
+
+So for pages or columns, lay the paragraph out once, and draw each page's lines moved up, by a whole number of steps if there's a grid. Move its pieces and selections up with them, and add the same distance to a pointer's y for `line_at`. After an edit, lay out the whole paragraph again.
+
+```stet
+import local/baselines { Grid, Line, Metrics, Options, Padding, PlacedLine, Run }
+
+// Returns how far to move up a page that begins with this line, and whose top is at y 0.
+fn move_up_by(first: PlacedLine, grid: Grid) -> Int {
+  first.bounds.top.floor_div(grid.step) * grid.step
+}
+
+fn main() {
+  body = Metrics { ascent: 15, descent: 4 }
+  link = Run.leaf(9, body, width: 30, padding: Padding { left: 4, right: 4 })
+  code_span = Run.leaf(2, body, width: 100, padding: Padding { top: 3, bottom: 3 })
+  lines = [
+    Line { runs: [Run.leaf(1, body, width: 100), link] },
+    Line { runs: [link, code_span] },
+    Line { runs: [Run.leaf(3, body, width: 100)] },
+  ]
+
+  grid = Grid { step: 24, tolerance: 3 }
+  layout = baselines.lay_out(lines, body, Options { gap: 5, grid })
+
+  // The page begins with the second line, in the middle of the link.
+  first = 1
+  up = move_up_by(layout.lines[first], grid)
+  for line in layout.lines[first..] {
+    (top, bottom) = (line.bounds.top - up, line.bounds.bottom - up)
+    Console.print("line: y {top} to {bottom}, baseline {line.baseline - up}")
+  }
+
+  for piece in layout.pieces().filter(piece => piece.id == link.id and piece.line >= first) {
+    Console.print("link: {piece.bounds.width()} wide, starts here: {piece.is_first}")
+  }
+}
+```
+
+It prints:
+
+```text
+line: y 6 to 31, baseline 24
+line: y 33 to 52, baseline 48
+link: 34 wide, starts here: false
+```
 
 ### Right-to-left text
 A line is read from its first run to its last, toward larger x. So pass a right-to-left paragraph in reading order, and draw it mirrored about its right margin, with x at `margin - x`. Mirror the carets the same way. That only moves rectangles: the letters inside them are drawn as usual.
@@ -201,6 +249,7 @@ Most of the claims are in baselines.stet, or at the top of `pieces`, `selection`
 - That the limit in the claims is the 100 million given here.
 - The examples on this page, which are run from examples/.
 - Mirroring. Generated right-to-left paragraphs are drawn as in the example, and their selections and padding are compared with a model that sets text from the right.
+- Pages. Generated paragraphs are split as in the example, and keep their runs' ends, their spacing and their grid.
 - Speed. A million runs take about 0.15 s to lay out, whether they're side by side, on a line each, or nested a million deep, and up to twice that if any has padding at its sides. Their pieces take about 0.1 s more, whatever ids they share.
 
 As a check on the claims themselves, whole layouts are also compared with a separate model: on generated paragraphs, on 81,000 small lines, on as many again with line heights and padding, on 6,400 small choices of grid, tolerance, gap and top, and on boxes nested 40 deep. Pieces have a model of their own, which is also tried on 117,000 small paragraphs whose runs share ids, with and without padding.

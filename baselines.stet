@@ -32,6 +32,9 @@ pub type Layout { pub readonly lines: List<PlacedLine> }
 
 // Works out how tall each line is, and where each run goes. `font` is the paragraph's own font.
 // Every line has room for it, even an empty one.
+//
+// `lines` is one whole paragraph, even if it crosses pages or only some of it has changed, since
+// its runs start and end within the call.
 pub fn lay_out(lines: [Line], font: Metrics, options: Options = Options {}) -> Layout {
   claim terminates
   claim never panics except [too_large]

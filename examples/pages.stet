@@ -1,4 +1,9 @@
-import baselines { Grid, Line, Metrics, Options, Padding, Run }
+import baselines { Grid, Line, Metrics, Options, Padding, PlacedLine, Run }
+
+// Returns how far to move up a page that begins with this line, and whose top is at y 0.
+fn move_up_by(first: PlacedLine, grid: Grid) -> Int {
+  first.bounds.top.floor_div(grid.step) * grid.step
+}
 
 fn main() {
   body = Metrics { ascent: 15, descent: 4 }
@@ -10,14 +15,18 @@ fn main() {
     Line { runs: [Run.leaf(3, body, width: 100)] },
   ]
 
-  // The page begins with the second line, in the middle of the link.
   grid = Grid { step: 24, tolerance: 3 }
-  layout = baselines.lay_out(lines[1..], body, Options { gap: 5, grid })
-  for line in layout.lines {
-    Console.print("line: y {line.bounds.top} to {line.bounds.bottom}, baseline {line.baseline}")
+  layout = baselines.lay_out(lines, body, Options { gap: 5, grid })
+
+  // The page begins with the second line, in the middle of the link.
+  first = 1
+  up = move_up_by(layout.lines[first], grid)
+  for line in layout.lines[first..] {
+    (top, bottom) = (line.bounds.top - up, line.bounds.bottom - up)
+    Console.print("line: y {top} to {bottom}, baseline {line.baseline - up}")
   }
 
-  for piece in layout.pieces().filter(piece => piece.id == link.id) {
+  for piece in layout.pieces().filter(piece => piece.id == link.id and piece.line >= first) {
     Console.print("link: {piece.bounds.width()} wide, starts here: {piece.is_first}")
   }
 }

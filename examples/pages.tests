@@ -2,7 +2,8 @@
 
 import baselines { Piece }
 import system { FakeStdout }
-import ../tests/helpers { levels, pad }
+import ../tests/helpers { pad }
+import ../tests/readme { expect_shown }
 
 test "the example's page is on the grid, and carries on the link" with Console = FakeStdout.new() {
   main()
@@ -11,6 +12,7 @@ test "the example's page is on the grid, and carries on the link" with Console =
     "line: y 33 to 52, baseline 48",
     "link: 34 wide, starts here: false",
   ]
+  expect_shown("pages.stet", Console.out)
 }
 
 const font = Metrics { ascent: 15, descent: 4 }
@@ -20,8 +22,14 @@ data Page { lines: List<(Int, Int, Int)>, pieces: List<Piece> }
 
 // Draws the lines from `first` up to `end` as the example does.
 fn draw(lines: [Line], options: Options, first: Int, end: Int) -> Page {
-  layout = baselines.lay_out(lines[first..end], font, Options { ..options, top: 0 })
-  Page { lines: layout.lines.map(levels), pieces: layout.pieces() }
+  layout = baselines.lay_out(lines, font, options)
+  up = move_up_by(layout.lines[first], options.grid else Grid { step: 1 })
+  Page {
+    lines: layout.lines[first..end].map(line => {
+      (line.bounds.top - up, line.baseline - up, line.bounds.bottom - up)
+    }),
+    pieces: layout.pieces().filter(piece => first <= piece.line < end),
+  }
 }
 
 type Small = Int where 0 <= it <= 5
