@@ -93,3 +93,22 @@ test "a line height and all four paddings can be the largest size" {
   expect layout.pieces().map(piece => (piece.bounds.width(), piece.offset, piece.whole_width))
     == [(2 * n, 0, 5 * n), (n, 2 * n, 5 * n), (2 * n, 3 * n, 5 * n)]
 }
+
+test "runs with one id are one run, however far apart, so separate ones need different ids" {
+  font = Metrics { ascent: 15, descent: 4 }
+  padding = pad(4, 0, 4, 0)
+  spans = [7, 8].map(id => {
+    line = Line {
+      runs: [
+        Run.leaf(7, font, 30, padding: padding),
+        Run.leaf(1, font, 100),
+        Run.leaf(id, font, 30, padding: padding),
+      ],
+    }
+
+    runs = lay_out([line], font).lines[0].runs
+    (x_span(runs[0].bounds), x_span(runs[2].bounds))
+  })
+
+  expect spans == [((0, 34), (134, 168)), ((0, 38), (138, 176))]
+}

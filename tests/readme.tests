@@ -25,3 +25,10 @@ test "all the code in README.md is in examples/" {
   expect blocks.size > 1
   for block in blocks[1..] { expect sources.any(source => source.contains(block)) }
 }
+
+// A shared id is never an error, so this warning is all that stops a user from taking it for a
+// style.
+test "README.md warns against reusing an id where it first speaks of one" {
+  first = readme().split_text("\n\n").first_where(paragraph => paragraph.contains(" id")) else ""
+  expect first.contains("separate runs need different ids")
+}
