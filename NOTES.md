@@ -9,7 +9,7 @@
 3. Runs that are aligned to the same baseline get exactly the same baseline coordinate, and every other run is exactly where its rule puts it. Line height and padding never move an untied run's baseline relative to its parent's.
 4. A top- or bottom-aligned item enlarges its line only when it's taller than the rest combined, going by their rooms. No line is taller than its rooms need.
 5. With a grid, every line's baseline is on it, whatever the tolerance, and no line moves down past a grid line that it could have used.
-6. A run that crosses lines gets one background piece for each of its parts. Each id has exactly one start and one end, and its whole width counts no stretch of a line twice.
+6. Runs with one id are one run, however far apart they are. A run that crosses lines gets one background piece for each of its parts. Each id has exactly one start and one end, and its whole width counts no stretch of a line twice.
 7. A selection covers what's between its two ends, with no stripes between lines and nothing painted twice.
 8. Runs stand side by side. A leaf has its own width, and a box is as wide as its contents, at any depth, plus the padding that applies at their sides.
 9. A paragraph of up to 100 million lines and runs is laid out, and gives its pieces, without a panic, whatever their ids, widths, line heights and padding. A distance that's too large panics, and never wraps around.

@@ -4,6 +4,8 @@ A Stet package that aligns text runs, icons and nested inline boxes vertically, 
 
 Add it with `stet add PATH_TO_THIS_FOLDER local/baselines`.
 
+Each run has an id of your choice. **Runs with one id are one run, however far apart they are, so separate runs need different ids.** If two code spans in a paragraph share an id for their style, they lose their padding on the sides that face each other, and have one start and one end between them.
+
 ```stet
 import local/baselines { Caret, Grid, Line, Metrics, Options, Run }
 
@@ -12,7 +14,7 @@ fn main() {
   small = Metrics { ascent: 8, descent: 2 }
   icon = Metrics { ascent: 24 }
 
-  // Each run has an id of your choice. The link is on both lines, so its two parts share one.
+  // The link is one run on two lines, so its parts share an id. Every other run has its own.
   link = 9
   lines = [
     Line {

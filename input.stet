@@ -51,7 +51,8 @@ pub type Content = leaf(Length) | box(List<Run>)
 
 pub data Run {
   // The caller's own number for the run, which is handed back with its position. The parts of a run
-  // that crosses lines share one, and a box may share its own with runs inside it.
+  // that crosses lines share one, and a box may share its own with runs inside it. Runs with one id
+  // are one run, however far apart they are, so separate runs need different ids.
   id: Int,
   metrics: Metrics,
   content: Content,

@@ -5,7 +5,7 @@ fn main() {
   small = Metrics { ascent: 8, descent: 2 }
   icon = Metrics { ascent: 24 }
 
-  // Each run has an id of your choice. The link is on both lines, so its two parts share one.
+  // The link is one run on two lines, so its parts share an id. Every other run has its own.
   link = 9
   lines = [
     Line {
