@@ -26,7 +26,6 @@
 - Items that are tied to a line's edges stand side by side, so their heights aren't added. A line is as tall as the tallest of them, or as everything on its own baseline taken together, whichever is more.
 - If a top item and a bottom item are both taller than the text, it stays by the taller one's edge, and at the top if they're equal.
 - Snapping to a grid moves the whole line, and doesn't make it taller. Moving down adds to the gap above it, and moving up takes from that gap.
-- A box's background covers the box's own reach and padding, as in CSS, even if runs inside it are taller.
 - A third, a fifth or a half of a parent's size is rounded down to a whole unit. A `:middle` run that can't be centered exactly is half a unit low.
 - An empty box still needs room for its own height.
 - If the parts of a run are given different padding, each uses its own. So a run whose start has no left padding gets none, whatever its later parts ask for.

@@ -101,6 +101,8 @@ The paragraph's font and any run may have a `line_height`, which isn't inherited
 
 Any run may have `padding`. The top and bottom always apply. The left applies only to its id's start in the paragraph, and the right only to its end, so you can give every part of a broken run the same padding, and get none at the breaks. An inner run gets none at its sides. Padding at the sides takes up width, and a run's bounds and its piece's include all that applies.
 
+A box's background covers its own ascent, descent and padding, even if runs inside it are taller. Padding is the way to cover them: a box with an ascent of 15 needs 25 above to cover an icon with an ascent of 40.
+
 A run's *room* above its baseline is its ascent, plus the larger of its upper leading and its top padding, and likewise below. The font has room too, with no padding. Rooms decide how tall a line is, so a superscript or padding that fits in the font's leading moves no line. They're also what a `:top` or `:bottom` run touches its edge with. Every other alignment goes by ascent, descent and x-height alone.
 
 ### A grid's tolerance

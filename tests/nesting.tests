@@ -1,5 +1,5 @@
-import baselines { Run }
-import ./helpers { body, levels, one_line, rect, text }
+import baselines { Line, Metrics, Padding, Run, lay_out }
+import ./helpers { body, levels, one_line, rect, text, y_span }
 
 test "a box comes before its contents, and is as wide as they are" {
   inner = Run.box(3, body, [Run.leaf(4, body, 5), Run.leaf(5, body, 7)])
@@ -25,4 +25,12 @@ test "an empty box has no width, but still needs its height" {
   line = one_line([Run.box(1, text(20, 5).metrics, [])])
   expect line.bounds == rect(0, 0, 0, 25)
   expect line.runs[0].bounds == line.bounds
+}
+
+test "a box's padding is the way to cover a taller run inside it" {
+  font = Metrics { ascent: 15, descent: 4 }
+  (padding, top) = each((Padding {}, 25), (Padding { top: 25 }, 0))
+  layout = lay_out([Line { runs: [Run.box(1, font, [text(40, 0)], padding: padding)] }], font)
+  expect y_span(layout.lines[0].bounds) == (0, 44)
+  expect layout.pieces().map(piece => y_span(piece.bounds)) == [(top, 44), (0, 40)]
 }
