@@ -1,11 +1,11 @@
 # Notes
 
 ## Open questions about the spec
-- Should a grid's tolerance be able to move a line up by more than the gap? The ticket for it moves up any line whose miss is at most the tolerance. But if the miss is more than the gap, the line would overlap the one before it, which SPEC.md and rule 2 forbid. So such a line moves down. That means a tolerance does nothing with no gap, and a paragraph that has a line height in place of a gap keeps its hole. Closing that one would take letting a line overlap its neighbor's leading.
+None.
 
 ## Rules that must always hold
 1. Nothing sticks out of its line. Every run's room, and the font's, lies within it.
-2. Lines never overlap.
+2. Lines never overlap. So a tolerance never moves a line up by more than the gap, even into empty leading, and such a line moves down.
 3. Runs that are aligned to the same baseline get exactly the same baseline coordinate, and every other run is exactly where its rule puts it. Line height and padding never move an untied run's baseline relative to its parent's.
 4. A top- or bottom-aligned item enlarges its line only when it's taller than the rest combined, going by their rooms. No line is taller than its rooms need.
 5. With a grid, every line's baseline is on it, whatever the tolerance, and no line moves down past a grid line that it could have used.

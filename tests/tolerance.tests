@@ -73,6 +73,13 @@ test "with a line height in place of the gap, there's no room to move up into" {
     == [(7, 24, 31), (54, 72, 79), (79, 96, 103)]
 }
 
+test "no tolerance moves a line up into empty leading" {
+  runs = [plain, code_span, plain].map(run => Run { ..run, metrics: spaced })
+  options = Options { grid: Grid { step: 24, tolerance: each(0, 3, 1 << 32) } }
+  layout = lay_out(runs.map(run => Line { runs: [run] }), spaced, options)
+  expect layout.lines.map(line => line.baseline) == [24, 72, 96]
+}
+
 test "a line height that gives some of its leading to the gap has that room" {
   options = Options { gap: 3, grid: Grid { step: 24, tolerance: 3 } }
   layout =
