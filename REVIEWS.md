@@ -37,3 +37,5 @@ The three above still stand. These two also follow README.md's rules, but it war
 2. **A paragraph changes if it's laid out in several calls,** as for pages or columns, or to redo only the lines after an edit. Each call is taken as a whole paragraph, and there's no way to say that it continues one.
    - Two lines that each hold that leaf 9 give pieces 34 wide, with one start, one end and a whole width of 68. With a call for each line, both are 38 wide and have both ends, so the link is padded at the page break and its gradient starts again.
    - In the tolerance ticket's case 1, the baselines are 24, 48 and 72. Laying out the last two lines again, from y 33 where the gap ends, puts them at 72 and 96, since a call's first line never moves up.
+
+The owner has since settled all five, and README.md gives each rule.
