@@ -1,6 +1,7 @@
 // Runs that are inside a box with their own id.
 
 import baselines { Align, Line, Metrics, Piece, Run, lay_out }
+import ./helpers { lines_of, pad, x_span }
 
 const font = Metrics { ascent: 12, descent: 4 }
 
@@ -84,4 +85,44 @@ test "65,536 nested boxes with one id count the widest leaves once" {
   expect pieces.all(piece => piece.whole_width == 1 << 47)
   expect link_of(pieces[0]) == (1, :both, 0, 1 << 47)
   expect pieces[1..65_536].all(piece => link_of(piece) == (1, :neither, 0, 1 << 47))
+}
+
+test "two ids that take turns as the outer box each have their own parts and inner runs" {
+  metrics = Metrics { ascent: 15, descent: 4 }
+  inner = pad(8, 0, 8, 0)
+  words: List<Run> = [
+    Run.leaf(5, metrics, 20, padding: inner),
+    Run.leaf(9, metrics, 10, padding: inner),
+  ]
+  first = Run.box(9, metrics, [Run.leaf(9, metrics, 30, padding: inner)], padding: pad(4, 0, 6, 0))
+  second = Run.box(9, metrics, words, padding: pad(3, 0, 7, 0))
+  lines = lines_of([
+    [Run.leaf(1, metrics, 50), first],
+    [],
+    [Run.box(5, metrics, [second], padding: pad(1, 0, 2, 0))],
+  ])
+
+  pieces = lay_out(lines, metrics).pieces()[1..]
+  expect pieces.map(piece => (piece.line, sides_of(piece), link_of(piece))) == [
+    (0, (50, 84), (9, :start, 0, 71)),
+    (0, (54, 84), (9, :neither, 4, 71)),
+    (2, (0, 40), (5, :both, 0, 40)),
+    (2, (1, 38), (9, :end, 34, 71)),
+    (2, (1, 21), (5, :neither, 1, 40)),
+    (2, (21, 31), (9, :neither, 54, 71)),
+  ]
+  expect pieces.map(piece => piece.is_inner) == [false, true, false, false, true, true]
+}
+
+test "an empty box can be a run's end, and is as wide as its right padding" {
+  metrics = Metrics { ascent: 15, descent: 4 }
+  padding = pad(4, 0, 6, 0)
+  lines = lines_of([
+    [Run.leaf(9, metrics, 30, padding: padding)],
+    [Run.box(9, metrics, [], padding: padding), Run.leaf(1, metrics, 50)],
+  ])
+  layout = lay_out(lines, metrics)
+  expect layout.pieces().map(sides_of) == [(0, 34), (0, 6), (6, 56)]
+  expect layout.pieces().map(link_of) == [(9, :start, 0, 40), (9, :end, 34, 40), (1, :both, 0, 50)]
+  expect x_span(layout.lines[1].runs[0].content) == (0, 0)
 }

@@ -1,5 +1,5 @@
-import baselines { Caret, Layout, Line, NoSuchLine, Options, Run, lay_out }
-import ./helpers { body, rect, text }
+import baselines { Caret, Layout, Line, Metrics, NoSuchLine, Options, Run, lay_out }
+import ./helpers { body, lines_of, rect, text, y_span }
 
 // The lines span 0 to 15, 19 to 52, 56 to 71 and 75 to 90. The third is empty.
 fn paragraph() -> Layout {
@@ -69,4 +69,14 @@ test "every y belongs to a line, unless there are none" {
   expect [-99, 0, 15, 18, 19, 55, 56, 75, 999].map(y => layout.line_at(y))
     == [0, 0, 0, 0, 1, 1, 2, 3, 3]
   expect lay_out([], body).line_at(0) is none
+}
+
+test "a line with no height gets no pointer, and an empty rectangle in a selection" {
+  metrics = Metrics { ascent: 10 }
+  lines = lines_of([[Run.leaf(1, metrics, 50)], [], [Run.leaf(2, metrics, 40)]])
+  layout = lay_out(lines, Metrics { ascent: 0 })
+  expect layout.lines.map(line => y_span(line.bounds)) == [(0, 10), (10, 10), (10, 20)]
+  expect layout.line_at(9) == 0 and layout.line_at(10) == 2
+  expect layout.selection(caret(0, 20), caret(2, 30))
+    == [rect(20, 0, 50, 10), rect(0, 10, 0, 10), rect(0, 10, 30, 20)]
 }

@@ -1,5 +1,5 @@
-import baselines { Metrics, Run }
-import ./helpers { body, levels, one_line, text }
+import baselines { Metrics, Run, lay_out }
+import ./helpers { body, levels, lines_of, one_line, pad, text, y_span }
 
 const large = Metrics { ascent: 48, descent: 12, x_height: 30 }
 
@@ -47,4 +47,27 @@ test "text_top and text_bottom follow the parent, and not the line" {
   expect line.runs[2].bounds.top == line.runs[1].bounds.top
   expect line.runs[3].bounds.bottom == line.runs[1].bounds.bottom
   expect rises(inside) == [7, -2]
+}
+
+test "an x-height of 0 centers a middle run on the baseline, and isn't taken for a missing one" {
+  font = Metrics { ascent: 15, descent: 4 }
+  lines = lines_of([[text(10, 0, :middle)]])
+  with_zero = lay_out(lines, Metrics { ..font, x_height: 0 }).lines[0]
+  expect levels(with_zero) == (0, 15, 20) and y_span(with_zero.runs[0].bounds) == (10, 20)
+
+  with_none = lay_out(lines, font).lines[0]
+  expect levels(with_none) == (0, 15, 19) and y_span(with_none.runs[0].bounds) == (7, 17)
+}
+
+test "text_top and text_bottom go by their box's content, and not by its leading or padding" {
+  font = Metrics { ascent: 15, descent: 4 }
+  inside: List<Run> = [
+    Run.leaf(2, Metrics { ascent: 8, descent: 2 }, 10, :text_top),
+    Run.leaf(3, Metrics { ascent: 8, descent: 2 }, 10, :text_bottom),
+  ]
+  box = Run.box(1, Metrics { ..font, line_height: 40 }, inside, padding: pad(0, 12, 0, 5))
+  line = lay_out(lines_of([[box]]), font).lines[0]
+  expect levels(line) == (0, 27, 42)
+  expect line.runs.map(run => y_span(run.bounds)) == [(0, 36), (12, 22), (21, 31)]
+  expect y_span(line.runs[0].content) == (12, 31)
 }

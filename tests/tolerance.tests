@@ -94,3 +94,12 @@ test "the largest tolerance covers the largest miss, at either end of the coordi
   expect stack([plain, leaf(step - 5)], options).lines.map(line => line.baseline - top)
     == [step, 2 * step]
 }
+
+test "a top run inside a bottom box keeps to its own edge when its line moves up" {
+  icon = Run.leaf(4, Metrics { ascent: 6 }, 10, :top)
+  box = Run.box(3, font, [icon], :bottom, pad(0, 2, 0, 1))
+  lines = lay_out(lines_of([[plain], [Run.leaf(2, font, 100), box]]), font, options_with(3)).lines
+  expect lines.map(levels) == [(9, 24, 28), (30, 48, 52)]
+  expect y_span(lines[1].runs[1].bounds) == (30, 52) and lines[1].runs[1].baseline == 47
+  expect y_span(lines[1].runs[2].bounds) == (30, 36)
+}
