@@ -9,9 +9,9 @@ pub module
 must only panic explicitly
 must terminate
 
-part input, limits, sides, flatten, groups, line, pieces, selection, outline, rules, links
+part input, limits, parts, sides, flatten, groups, line, pieces, selection, outline, rules, links
 part proofs/sides, proofs/flatten, proofs/groups, proofs/outline, proofs/pieces, proofs/harm
-part proofs/ends, proofs/moves
+part proofs/ends, proofs/moves, proofs/parts
 
 pub data Options {
   // Where the paragraph starts, such as the bottom of the one before it.

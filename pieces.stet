@@ -50,120 +50,90 @@ pub fn Layout.pieces(self) -> List<Piece> {
     overlaps_agree(result, runs, at, earlier)
   }
 
-  var pieces = List<Piece>(), parents = List<Size?>()
-  for line_index, line in @lines {
-    invariant are_pieces_of(pieces, nodes_in(@lines[..line_index]))
-    invariant are_parents_of(parents, nodes_in(@lines[..line_index]))
+  proof nodes_are_orderly(@lines)
+  var pieces = List<Piece>(), finder = PartFinder {}
+  for index, line in @lines {
+    invariant pieces.size == finder.count == nodes_in(@lines[..index]).size
+    invariant has_found_parts(finder, runs) and are_linked_so_far(pieces, runs)
 
-    start = pieces.size
-    spec earlier = @lines[..line_index]
+    spec start = pieces.size
+    proof line_has_its_nodes(@lines, index)
     for at, run in line.runs {
-      invariant are_pieces_of(pieces, nodes_in(earlier) + nodes_on(line, earlier)[..at])
-      invariant are_parents_of(parents, nodes_in(earlier) + nodes_on(line, earlier)[..at])
+      invariant pieces.size == finder.count == start + at
+      invariant has_found_parts(finder, runs) and are_linked_so_far(pieces, runs)
 
-      pieces.push(run.as_whole_piece(line_index))
-      parents.push(run.parent.map(box => start + box))
+      role = finder.add(run.id, at, run.parent, proof_only(runs))
+      add_piece(edit pieces, run, index, role, proof_only(runs))
     }
   }
 
-  proof nodes_are_orderly(@lines)
-  link_parts(edit pieces, last_inside(parents, proof_only(runs)), proof_only(runs))
+  share_whole_widths(edit pieces, finder, proof_only(runs))
   pieces
 }
 
-fn PlacedRun.as_whole_piece(self, line: Size) -> Piece {
-  Piece {
-    id: @id,
-    line,
-    bounds: @bounds,
-    baseline: @baseline,
-    is_first: true,
-    is_last: true,
-    offset: 0,
-    whole_width: @bounds.width(),
-  }
-}
+// Adds a run's piece as it would be if the paragraph stopped there.
+inline fn add_piece(
+  edit pieces: List<Piece>,
+  run: PlacedRun,
+  line: Size,
+  role: Role,
+  runs: ProofOnly<[Node]>,
+) {
+  spec at = (old pieces).size
 
-// Returns the index of the last run inside each run, at any depth, or its own if there's none. A
-// box's contents come right after it, so they're just the runs from there to that index.
-fn last_inside(parents: [Size?], runs: ProofOnly<[Node]>) -> List<Size> {
-  proved require are_parents_of(parents, runs) and is_nested(runs)
-  claim are_last_inside(result, runs)
+  proved require is_nested(runs) and is_orderly(runs) and are_linked_so_far(pieces, runs)
+  proved require is_role_of(role, runs, at) and is_node_of(runs[at], run, line)
+  claim if fits_int(end_of(runs[at])) { too_large never called }
+  claim pieces.size == at + 1 and are_linked_so_far(pieces, runs)
 
-  var last = List<Size>.filled_by(parents.size, at => at)
-  for at, parent in reverse parents {
-    // Going backward, a run's entry is final by the time it's passed to its box.
-    invariant are_passed_up(last, runs, at)
-    invariant every box, end in last { end == box or is_within(runs, end, box) }
-
-    if parent is some(box) {
-      prove is_within(runs, last[at], box) by {
-        if last[at] != at { within_is_transitive(runs, last[at], at, box) }
-      }
-
-      last[box] = max(last[box], last[at])
+  proof width_grows(runs, run.id, 0, at)
+  (offset, whole_width) = match role {
+    :start => {
+      proof no_part_adds_no_width(runs, run.id, at)
+      (0, run.bounds.width())
+    }
+    :part_after(previous) => {
+      proof parts_fit_before(runs, run.id, at, at)
+      pieces[previous].is_last = false
+      so_far = pieces[previous].whole_width
+      (so_far, so_far.checked_add(run.bounds.width()) else too_large())
+    }
+    :inside(index) => {
+      proof within_is_between_sides(runs, at, index)
+      proof width_grows(runs, run.id, 0, index)
+      proof width_grows(runs, run.id, index + 1, at)
+      part = pieces[index]
+      (part.offset + (run.bounds.left - part.bounds.left), part.whole_width)
     }
   }
 
-  prove every box in 0..runs.size {
-    every at in box + 1..runs.size { is_within(runs, at, box) == (at <= last[box]) }
-  } by {
-    if is_within(runs, at, box) { last_is_passed_up(last, runs, at, box) }
-    if at <= last[box] { between_is_within(runs, last[box], box, at) }
-  }
-
-  last
+  is_inner = role is :inside(_)
+  pieces.push(Piece {
+    id: run.id,
+    line,
+    bounds: run.bounds,
+    baseline: run.baseline,
+    is_first: role is :start,
+    is_last: not is_inner,
+    is_inner,
+    offset,
+    whole_width,
+  })
 }
 
-// The index of an id's latest part, and the width of all its parts so far.
-data Tally { part: Size, width: Int }
-
-fn link_parts(edit pieces: [Piece], last_inside: [Size], runs: ProofOnly<[Node]>) {
-  proved require are_pieces_of(pieces, runs) and are_last_inside(last_inside, runs)
-  proved require is_nested(runs) and is_orderly(runs)
-
-  spec is_safe = every run in runs { fits_int(end_of(run)) }
-
-  claim if is_safe { too_large never called }
+// Only a run's end has counted all its parts, so its other pieces get their whole width from there.
+inline fn share_whole_widths(edit pieces: [Piece], finder: PartFinder, runs: ProofOnly<[Node]>) {
+  proved require is_nested(runs) and has_found_parts(finder, runs)
+  proved require pieces.size == finder.count == runs.size and are_linked_so_far(pieces, runs)
   claim are_linked(pieces, runs)
 
-  var tallies = Map<Int, Tally>()
   for at in 0..pieces.size {
-    invariant are_pieces_of(pieces, runs)
-    invariant every i in 0..at { starts_right(pieces[i], runs, i) }
-    invariant every id: Int { is_tally_of(tallies.get(id), runs, id, at) }
-    invariant every i in 0..at { tallies.has(pieces[i].id) }
+    invariant pieces.size == runs.size and are_linked_so_far(pieces, runs)
+    invariant every done in 0..at { ends_right(pieces[done], runs, done) }
 
     proof has_its_part(runs, at)
-    Piece { id, bounds, .. } = pieces[at]
-    earlier = tallies.get(id)
-    pieces[at].is_first = earlier is none
-
-    // No part is inside another with its id, so only the latest one can be around this run.
-    if earlier is some(Tally { part, .. }) and at <= last_inside[part] {
-      proof within_is_between_sides(runs, at, part)
-      proof width_grows(runs, id, 0, part)
-      prove not is_part(runs, at, id)
-      pieces[at].is_inner = true
-      pieces[at].offset = pieces[part].offset + (bounds.left - pieces[part].bounds.left)
-    } else {
-      prove is_part(runs, at, id)
-      proof parts_fit_before(runs, id, at, at)
-      proof width_grows(runs, id, 0, at)
-      offset = earlier?.width else 0
-      pieces[at].is_inner = false
-      pieces[at].offset = offset
-      tallies[id] = Tally { part: at, width: offset.checked_add(bounds.width()) else too_large() }
+    if not pieces[at].is_last {
+      pieces[at].whole_width = pieces[finder.end_of(pieces[at].id)].whole_width
     }
-  }
-
-  for at, edit piece in pieces {
-    invariant are_pieces_of(pieces, runs)
-    invariant every i, each in pieces { starts_right(each, runs, i) and tallies.has(each.id) }
-    invariant every i in 0..at { ends_right(pieces[i], runs, i) }
-
-    tally = tallies[piece.id]
-    piece.is_last = at == tally.part
-    piece.whole_width = tally.width
   }
 }

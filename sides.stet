@@ -20,30 +20,50 @@ fn side_padding(lines: [Line]) -> List<Sides> {
     return []
   }
 
-  var runs = List<read Run>(), parents = List<Size?>()
+  spec nodes = entries.map(unplaced)
+  proof entries_are_nested(lines)
+  var sides = List<Sides>(), finder = PartFinder {}
   for index, line in lines {
-    invariant are_listed(runs, parents, all_entries(lines[..index]))
+    invariant sides.size == finder.count == runs_in(lines[..index])
+    invariant has_found_parts(finder, nodes) and are_sides_so_far(sides, entries)
     invariant if lines_and_runs(lines) <= safe_count { too_large never called }
 
     prove run_count(line.runs) <= lines_and_runs(lines)
-    start = runs.size
-    spec listed = all_entries(lines[..index + 1])
-    prove listed
-      == all_entries(lines[..index]) + entries_in(line, []).map(entry => renumbered(entry, start))
+    spec start = sides.size
+    proof line_has_its_entries(lines, index)
     for at, item in flatten(line, []).items {
-      invariant are_listed(runs, parents, listed[..start + at])
+      invariant sides.size == finder.count == start + at
+      invariant has_found_parts(finder, nodes) and are_sides_so_far(sides, entries)
 
-      runs.push(item.run)
-      parents.push(item.parent.map(box => start + box))
+      role = finder.add(item.run.id, at, item.parent, proof_only(nodes))
+      add_sides(edit sides, item.run.padding, role, proof_only(entries))
     }
   }
 
-  proof entries_are_nested(lines)
-  pad_ends(
-    runs,
-    last_inside(parents, proof_only(entries.map(unplaced))),
-    proof_only(entries.map(unplaced)),
-  )
+  sides
+}
+
+// Adds a run's sides as they would be if the paragraph stopped there.
+inline fn add_sides(
+  edit sides: List<Sides>,
+  padding: Padding,
+  role: Role,
+  entries: ProofOnly<[Entry]>,
+) {
+  spec at = (old sides).size
+
+  proved require are_sides_so_far(sides, entries)
+  proved require is_role_of(role, entries.map(unplaced), at) and entries[at].padding == padding
+  claim sides.size == at + 1 and are_sides_so_far(sides, entries)
+
+  match role {
+    :start => sides.push(Sides { left: padding.left, right: padding.right })
+    :part_after(previous) => {
+      sides[previous].right = 0
+      sides.push(Sides { right: padding.right })
+    }
+    :inside(_) => sides.push(Sides {})
+  }
 }
 
 fn asks_for_side_padding(lines: [Line]) -> Bool {
@@ -71,34 +91,4 @@ fn asks_for_side_padding(lines: [Line]) -> Bool {
   }
 
   false
-}
-
-fn pad_ends(runs: [read Run], last_inside: [Size], nodes: ProofOnly<[Node]>) -> List<Sides> {
-  proved require is_nested(nodes) and are_last_inside(last_inside, nodes)
-  proved require runs.size == nodes.size and every at, run in runs { run.id == nodes[at].id }
-  claim are_padded_up_to(result, runs, nodes, runs.size)
-
-  var sides = List.filled(runs.size, Sides {}), latest_parts = Map<Int, Size>()
-  for at, run in runs {
-    invariant are_padded_up_to(sides, runs, nodes, at)
-    invariant every id: Int { is_latest_part(latest_parts.get(id), nodes, id, at) }
-
-    proof has_its_part(nodes, at)
-    if latest_parts.get(run.id) is some(part) {
-      is_inner = at <= last_inside[part]
-      prove is_inner == not is_part(nodes, at, run.id)
-      if is_inner { continue }
-      sides[part].right = 0
-    } else {
-      sides[at].left = run.padding.left
-    }
-
-    prove is_part(nodes, at, run.id)
-
-    // This part is the end, until another comes after it.
-    sides[at].right = run.padding.right
-    latest_parts[run.id] = at
-  }
-
-  sides
 }

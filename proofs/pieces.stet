@@ -157,40 +157,47 @@ proof fn width_grows(runs: [Node], id: Int, start: Int, end: Int) {
   if start < end { width_grows(runs, id, start, end - 1) }
 }
 
-spec fn are_parents_of(parents: [Size?], runs: [Node]) -> Bool {
-  parents.size == runs.size and every at, parent in parents { (parent else -1) == runs[at].parent }
+proof fn no_part_adds_no_width(runs: [Node], id: Int, end: Int) {
+  decreases max(end, 0)
+  require not has_part(runs, id, 0, end)
+  claim width_before(runs, id, end) == 0
+
+  if end > 0 { no_part_adds_no_width(runs, id, end - 1) }
 }
 
-// Whether the runs inside each box are just those after it, up to its entry in `last`.
-spec fn are_last_inside(last: [Size], runs: [Node]) -> Bool {
-  last.size == runs.size and every box in 0..runs.size {
-    every at in box + 1..runs.size { is_within(runs, at, box) == (at <= last[box]) }
+spec fn is_node_of(node: Node, run: PlacedRun, line: Int) -> Bool {
+  node.id == run.id
+    and node.line == line
+    and node.bounds == run.bounds
+    and node.baseline == run.baseline
+}
+
+// A line's runs come right after those of the lines before it.
+proof fn line_has_its_nodes(lines: [PlacedLine], index: Int) {
+  decreases lines.size
+  require 0 <= index < lines.size
+
+  spec start = nodes_in(lines[..index]).size
+
+  claim start + lines[index].runs.size <= nodes_in(lines).size
+  claim every at, run in lines[index].runs {
+    is_node_of(nodes_in(lines)[start + at], run, index)
+      and is_next(nodes_in(lines), start + at, run.id, at, run.parent)
   }
+
+  if index < lines.size - 1 { line_has_its_nodes(lines[..lines.size - 1], index) }
 }
 
-// Whether no run from `start` on has an entry in `last` that's past its box's.
-spec fn are_passed_up(last: [Size], runs: [Node], start: Int) -> Bool {
-  last.size == runs.size and every at, run in runs {
-    if at >= start and 0 <= run.parent < at { last[at] <= last[run.parent] }
-  }
-}
-
-proof fn last_is_passed_up(last: [Size], runs: [Node], at: Int, box: Int) {
-  decreases max(at, 0)
-  require are_passed_up(last, runs, 0), is_within(runs, at, box)
-  claim last[at] <= last[box]
-
-  if runs[at].parent != box { last_is_passed_up(last, runs, runs[at].parent, box) }
-}
-
-// Whether a tally is right for the runs before `end`.
-spec fn is_tally_of(tally: Tally?, runs: [Node], id: Int, end: Int) -> Bool {
-  match tally {
-    none => not has_part(runs, id, 0, end) and width_before(runs, id, end) == 0
-    some(Tally { part, width }) => part < end
-      and is_part(runs, part, id)
-      and not has_part(runs, id, part + 1, end)
-      and width == width_before(runs, id, end)
-      and width == width_before(runs, id, part) + width_of(runs[part].bounds)
-  }
+// Whether the first runs' pieces are right for a paragraph that stops after them, apart from the
+// whole widths of those that aren't ends.
+spec fn are_linked_so_far(pieces: [Piece], runs: [Node]) -> Bool {
+  pieces.size <= runs.size
+    and are_pieces_of(pieces, runs[..pieces.size])
+    and every at, piece in pieces {
+      starts_right(piece, runs, at)
+        and piece.is_last == is_end_so_far(runs, at, piece.id, pieces.size)
+        and if piece.is_last {
+          piece.whole_width == width_before(runs, piece.id, pieces.size)
+        }
+    }
 }

@@ -67,27 +67,27 @@ proof fn entries_are_nested(lines: [Line]) {
   }
 }
 
-spec fn are_listed(runs: [read Run], parents: [Size?], entries: [Entry]) -> Bool {
-  runs.size == entries.size and parents.size == entries.size and every at, entry in entries {
-    runs[at].id == entry.id
-      and runs[at].padding == entry.padding
-      and (parents[at] else -1) == entry.parent
+// A line's runs come right after those of the lines before it.
+proof fn line_has_its_entries(lines: [Line], index: Int) {
+  decreases lines.size
+  require 0 <= index < lines.size
+
+  spec start = runs_in(lines[..index])
+
+  claim 0 <= start and start + run_count(lines[index].runs) <= runs_in(lines)
+  claim every at, entry in entries_in(lines[index], []) {
+    all_entries(lines)[start + at] == renumbered(entry, start)
   }
+
+  if index < lines.size - 1 { line_has_its_entries(lines[..lines.size - 1], index) }
 }
 
-// Whether the runs are padded as they would be if the paragraph stopped before the index `end`.
-spec fn are_padded_up_to(sides: [Sides], runs: [read Run], nodes: [Node], end: Int) -> Bool {
-  sides.size == runs.size and every at, run in runs {
-    is_first = at < end and is_start(nodes, at, run.id)
-    is_last = at < end and is_part(nodes, at, run.id) and not has_part(nodes, run.id, at + 1, end)
-    sides[at].left == (if is_first { run.padding.left } else { 0 })
-      and sides[at].right == (if is_last { run.padding.right } else { 0 })
-  }
-}
-
-spec fn is_latest_part(latest: Size?, runs: [Node], id: Int, end: Int) -> Bool {
-  match latest {
-    none => not has_part(runs, id, 0, end)
-    some(part) => part < end and is_part(runs, part, id) and not has_part(runs, id, part + 1, end)
+// Whether the first runs are padded as they would be if the paragraph stopped after them.
+spec fn are_sides_so_far(sides: [Sides], entries: [Entry]) -> Bool {
+  nodes = entries.map(unplaced)
+  sides.size <= entries.size and every at, own in sides {
+    Entry { id, padding, .. } = entries[at]
+    own.left == (if is_start(nodes, at, id) { padding.left } else { 0 })
+      and own.right == (if is_end_so_far(nodes, at, id, sides.size) { padding.right } else { 0 })
   }
 }
