@@ -9,7 +9,8 @@ pub module
 must only panic explicitly
 must terminate
 
-part input, limits, parts, sides, flatten, groups, line, pieces, selection, outline, rules, links
+part input, limits, walk, parts, sides, flatten, groups, line, pieces, selection
+part outline, rules, links
 part proofs/sides, proofs/flatten, proofs/groups, proofs/outline, proofs/pieces, proofs/harm
 part proofs/ends, proofs/moves, proofs/parts
 

@@ -9,12 +9,7 @@ data Item { run: read Run, parent: Size?, sides: Sides, left: Int, right: Int }
 // A line's items, with each box before its contents, and the x at which they end.
 data Row { items: List<Item>, right: Int }
 
-// The runs that remain in a box, or in the line itself if `box` is none.
-data Level { box: Size?, rest: [Run] }
-
 // `sides` begins with those of this line's runs, or is empty if they have none.
-//
-// This keeps a stack of its own in place of recursing, so that boxes can nest to any depth.
 fn flatten(line: Line, sides: [Sides]) -> Row {
   claim terminates
   claim if run_count(line.runs) <= safe_count { too_large never called }
@@ -29,8 +24,7 @@ fn flatten(line: Line, sides: [Sides]) -> Row {
     outline_is_orderly(line.runs, sides, -1, 0, line.left)
   }
 
-  var items = List<Item>(), x: Int = line.left
-  var levels: List<Level> = [Level { box: none, rest: line.runs }]
+  var items = List<Item>(), x: Int = line.left, walk = Walk(line)
   items.reserve(line.runs.size)
 
   // What each item will be once its box is closed, and the x and index at which each level will
@@ -38,45 +32,42 @@ fn flatten(line: Line, sides: [Sides]) -> Row {
   spec var entries: [Entry] = []
   spec var ends: [Int] = [line.left + total_width(line.runs, sides, 0)]
   spec var stops: [Int] = [run_count(line.runs)]
-  while levels.pop() is some(level) {
-    decreases levels.sum(each => 1 + 2 * run_count(each.rest))
-    invariant entries + remaining(levels, sides, items.size, x) == entries_in(line, sides)
-    invariant will_stop_at(levels, stops, items.size)
-    invariant will_end_at(levels, sides, stops, ends, entries, x)
+  while walk.next() is some(visit) {
+    decreases steps_left(walk.levels)
+    invariant walk.count == items.size and starts_at_the_line(walk.levels)
+    invariant entries + remaining(walk.levels, sides, items.size, x) == entries_in(line, sides)
+    invariant will_stop_at(walk.levels, stops, items.size)
+    invariant will_end_at(walk.levels, sides, stops, ends, entries, x)
     invariant (ends.first() else x) == line.left + total_width(line.runs, sides, 0)
-    invariant is_done_or_open(items, entries, levels)
+    invariant is_done_or_open(items, entries, walk.levels)
     invariant every at, item in items { item.sides == sides_at(sides, at) }
 
     // x never passes a level's end, so this is why it can't overflow.
     invariant every end in ends { end <= line.left + total_width(line.runs, sides, 0) }
 
-    if level.rest.is_empty() {
-      if level.box is some(box) {
+    match visit {
+      :run(Reached { run, at, parent }) => {
+        own = sides.get(at) else Sides {}
+        left = x
+        spec entries = entries + [entry_at(run, sides, parent else -1, at, left)]
+        match run.content {
+          :leaf(width) => x = x.checked_add(own.left + width + own.right) else too_large()
+          :box(runs) => {
+            x = x.checked_add(own.left) else too_large()
+            spec ends = ends + [x + total_width(runs, sides, at + 1) + own.right]
+            spec stops = stops + [at + 1 + run_count(runs)]
+          }
+        }
+
+        items.push(Item { run, parent, sides: own, left, right: x })
+      }
+      :end_of_box(box) => {
         x = x.checked_add(items[box].sides.right) else too_large()
         items[box].right = x
-      }
-
-      spec ends = ends[..ends.size - 1]
-      spec stops = stops[..stops.size - 1]
-      continue
-    }
-
-    run = level.rest[0]
-    own = sides.get(items.size) else Sides {}
-    left = x
-    levels.push(Level { box: level.box, rest: level.rest[1..] })
-    spec entries = entries + [entry_at(run, sides, level.box else -1, items.size, left)]
-    match run.content {
-      :leaf(width) => x = x.checked_add(own.left + width + own.right) else too_large()
-      :box(runs) => {
-        x = x.checked_add(own.left) else too_large()
-        levels.push(Level { box: items.size, rest: runs })
-        spec ends = ends + [x + total_width(runs, sides, items.size + 1) + own.right]
-        spec stops = stops + [items.size + 1 + run_count(runs)]
+        spec ends = ends[..ends.size - 1]
+        spec stops = stops[..stops.size - 1]
       }
     }
-
-    items.push(Item { run, parent: level.box, sides: own, left, right: x })
   }
 
   Row { items, right: x }

@@ -12,7 +12,7 @@ data Sides { left: Length = 0, right: Length = 0 }
 fn side_padding(lines: [Line]) -> List<Sides> {
   spec entries = all_entries(lines)
 
-  claim if lines_and_runs(lines) <= safe_count { too_large never called }
+  claim too_large never called
   claim are_sides_of(result, entries)
 
   if not asks_for_side_padding(lines) {
@@ -26,17 +26,25 @@ fn side_padding(lines: [Line]) -> List<Sides> {
   for index, line in lines {
     invariant sides.size == finder.count == runs_in(lines[..index])
     invariant has_found_parts(finder, nodes) and are_sides_so_far(sides, entries)
-    invariant if lines_and_runs(lines) <= safe_count { too_large never called }
 
-    prove run_count(line.runs) <= lines_and_runs(lines)
     spec start = sides.size
+    spec listed = entries_in(line, [])
+    spec var x: Int = line.left
     proof line_has_its_entries(lines, index)
-    for at, item in flatten(line, []).items {
-      invariant sides.size == finder.count == start + at
+    var walk = Walk(line)
+    while walk.next() is some(visit) {
+      decreases steps_left(walk.levels)
+      invariant starts_at_the_line(walk.levels) and walk.count <= listed.size
+      invariant remaining(walk.levels, [], walk.count, x) == listed[walk.count..]
+      invariant sides.size == finder.count == start + walk.count
       invariant has_found_parts(finder, nodes) and are_sides_so_far(sides, entries)
 
-      role = finder.add(item.run.id, at, item.parent, proof_only(nodes))
-      add_sides(edit sides, item.run.padding, role, proof_only(entries))
+      if visit is :run(Reached { run, at, parent }) {
+        prove listed[at] == entry_at(run, [], parent else -1, at, x)
+        spec x += if run.content is :leaf(width) { width } else { 0 }
+        role = finder.add(run.id, at, parent, proof_only(nodes))
+        add_sides(edit sides, run.padding, role, proof_only(entries))
+      }
     }
   }
 

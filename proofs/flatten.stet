@@ -1,4 +1,4 @@
-// What's true of `flatten`'s stack, each time around its loop.
+// What's true of a Walk's stack, and of what `flatten` has made of it, each time around the loop.
 
 part of baselines
 
@@ -19,6 +19,13 @@ spec fn boxes_come_first(items: [Item]) -> Bool {
   every at, item in items {
     if item.parent is some(box) { box < at }
   }
+}
+
+spec fn steps_left(levels: [Level]) -> Int { levels.sum(level => 1 + 2 * run_count(level.rest)) }
+
+// Whether the outermost level is the line's own, and every other is a box's.
+spec fn starts_at_the_line(levels: [Level]) -> Bool {
+  not levels.is_empty() and every at, level in levels { (level.box is none) == (at == 0) }
 }
 
 // The width of a level's remaining runs, and of the padding that closes its box.
