@@ -75,21 +75,19 @@ pub fn lay_out(lines: [Line], font: Metrics, options: Options = Options {}) -> L
   }
 
   sides = side_padding(lines)
-  var placed = List<PlacedLine>(), free_from: Int = options.top, next_sides = sides[..]
+  var placed = List<PlacedLine>(), free_from: Int = options.top
   for at, line in lines {
     invariant free_from
       == if at == 0 { options.top } else { placed[at - 1].bounds.bottom + options.gap }
     invariant options.top <= free_from <= options.top + lines_and_runs(lines[..at]) * (1 << 34)
 
-    // What's left of `sides` begins with this line's runs.
-    invariant next_sides == if sides.is_empty() { [] } else { sides[runs_in(lines[..at])..] }
-
-    proof line_gets_its_sides(lines, at, sides, next_sides)
+    proof line_has_its_entries(lines, at)
+    line_sides = sides.on_line(at)
+    proof line_gets_its_sides(lines, at, line_sides.listed())
     top = LineTop.of(free_from) else too_large()
     gap_above = if at == 0 { 0 } else { options.gap }
-    next = place_line(line, next_sides, font, top, gap_above, options.grid)
+    next = place_line(line, line_sides, font, top, gap_above, options.grid)
     free_from = next.bounds.bottom + options.gap
-    if not sides.is_empty() { next_sides = next_sides[next.runs.size..] }
     placed.push(next)
   }
 

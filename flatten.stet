@@ -9,8 +9,10 @@ data Item { run: read Run, parent: Size?, sides: Sides, left: Int, right: Int }
 // A line's items, with each box before its contents, and the x at which they end.
 data Row { items: List<Item>, right: Int }
 
-// `sides` begins with those of this line's runs, or is empty if they have none.
-fn flatten(line: Line, sides: [Sides]) -> Row {
+fn flatten(line: Line, line_sides: LineSides) -> Row {
+  spec sides = line_sides.listed()
+
+  proved require line_sides.are_for(line)
   claim terminates
   claim if run_count(line.runs) <= safe_count { too_large never called }
   claim result.items.map(entry_of) == entries_in(line, sides)
@@ -47,7 +49,7 @@ fn flatten(line: Line, sides: [Sides]) -> Row {
 
     match visit {
       :run(Reached { run, at, parent }) => {
-        own = sides.get(at) else Sides {}
+        own = line_sides.of_run(at)
         left = x
         spec entries = entries + [entry_at(run, sides, parent else -1, at, left)]
         match run.content {

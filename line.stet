@@ -38,12 +38,15 @@ pub data PlacedLine { bounds: Rect, baseline: Int, runs: List<PlacedRun> }
 // higher than that.
 fn place_line(
   line: Line,
-  sides: [Sides],
+  line_sides: LineSides,
   font: Metrics,
   free_from: LineTop,
   gap_above: Length,
   grid: Grid?,
 ) -> PlacedLine {
+  spec sides = line_sides.listed()
+
+  proved require line_sides.are_for(line)
   claim if run_count(line.runs) <= safe_count { too_large never called }
   claim result.bounds.bottom - result.bounds.top <= (2 * run_count(line.runs) + 1) * (1 << 33)
   claim holds_its_runs(result)
@@ -60,7 +63,7 @@ fn place_line(
 
   proof outline_is_orderly(line.runs, sides, -1, 0, line.left)
   proof outline_keeps_contents_together(line.runs, sides, -1, 0, line.left)
-  Row { items, right } = flatten(line, sides)
+  Row { items, right } = flatten(line, line_sides)
   var grouping = group_items(items, font)
   spec groups = grouping.groups
   top_height = grouping.tallest(:top)

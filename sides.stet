@@ -6,25 +6,52 @@ part of baselines
 // The padding that applies at a run's sides.
 data Sides { left: Length = 0, right: Length = 0 }
 
-// Returns the sides of each run in the paragraph, with a box before its contents. If no run asks
-// for padding there, it returns an empty list, so that such a paragraph doesn't pay for linking its
-// ids.
-fn side_padding(lines: [Line]) -> List<Sides> {
+// `:unpadded` is for a paragraph in which no run asks for padding at its sides, so that it doesn't
+// pay for linking its ids.
+type ParagraphSides = unpadded | padded(SidesByLine)
+
+// `sides` has those of each run, with a box before its contents. A line's are from its own entry in
+// `line_starts` up to the next, so that has one more entry than there are lines.
+data SidesByLine { sides: List<Sides>, line_starts: List<Size> }
+
+// `:padded` has the sides of each of the line's runs, and of no others.
+type LineSides = unpadded | padded([Sides])
+
+inline fn ParagraphSides.on_line(self, index: Size) -> LineSides {
+  proved require if self is :padded(all) { has_line(all, index) }
+
+  match self {
+    :unpadded => :unpadded
+    :padded(all) => :padded(all.sides[all.line_starts[index]..all.line_starts[index + 1]])
+  }
+}
+
+inline fn LineSides.of_run(self, at: Size) -> Sides {
+  proved require if self is :padded(sides) { at < sides.size }
+
+  match self {
+    :unpadded => Sides {}
+    :padded(sides) => sides[at]
+  }
+}
+
+fn side_padding(lines: [Line]) -> ParagraphSides {
   spec entries = all_entries(lines)
 
   claim too_large never called
-  claim are_sides_of(result, entries)
+  claim are_sides_of(result, lines)
 
   if not asks_for_side_padding(lines) {
     proof no_entry_asks(lines)
-    return []
+    return :unpadded
   }
 
   spec nodes = entries.map(unplaced)
   proof entries_are_nested(lines)
-  var sides = List<Sides>(), finder = PartFinder {}
+  var sides = List<Sides>(), line_starts: List<Size> = [0], finder = PartFinder {}
   for index, line in lines {
     invariant sides.size == finder.count == runs_in(lines[..index])
+    invariant line_starts.size == index + 1 and are_line_starts(line_starts, lines)
     invariant has_found_parts(finder, nodes) and are_sides_so_far(sides, entries)
 
     spec start = sides.size
@@ -46,9 +73,11 @@ fn side_padding(lines: [Line]) -> List<Sides> {
         add_sides(edit sides, run.padding, role, proof_only(entries))
       }
     }
+
+    line_starts.push(sides.size)
   }
 
-  sides
+  :padded(SidesByLine { sides, line_starts })
 }
 
 // Adds a run's sides as they would be if the paragraph stopped there.

@@ -2,22 +2,51 @@
 
 part of baselines
 
-spec fn are_sides_of(sides: [Sides], entries: [Entry]) -> Bool {
-  (sides.is_empty() or sides.size == entries.size)
-    and every at in 0..entries.size { sides_at(sides, at) == sides_by_rule(entries, at) }
+// Whether each entry is the number of runs before the line at its index.
+spec fn are_line_starts(starts: [Size], lines: [Line]) -> Bool {
+  starts.size <= lines.size + 1
+    and every index, start in starts { start == runs_in(lines[..index]) }
 }
 
-proof fn line_gets_its_sides(lines: [Line], index: Int, sides: [Sides], next: [Sides]) {
-  require 0 <= index < lines.size, are_sides_of(sides, all_entries(lines))
-  require 0 <= runs_in(lines[..index]) <= runs_in(lines) - run_count(lines[index].runs)
-  require next == if sides.is_empty() { [] } else { sides[runs_in(lines[..index])..] }
+spec fn are_sides_of(paragraph: ParagraphSides, lines: [Line]) -> Bool {
+  entries = all_entries(lines)
+  match paragraph {
+    :unpadded => ask_for_no_sides(entries)
+    :padded(all) => all.line_starts.size == lines.size + 1
+      and are_line_starts(all.line_starts, lines)
+      and all.sides.size == entries.size
+      and every at, own in all.sides { own == sides_by_rule(entries, at) }
+  }
+}
+
+spec fn has_line(all: SidesByLine, index: Int) -> Bool {
+  0 <= index < all.line_starts.size - 1
+    and all.line_starts[index] <= all.line_starts[index + 1] <= all.sides.size
+}
+
+// Whether there are sides for just this line's runs.
+spec fn LineSides.are_for(self, line: Line) -> Bool {
+  if self is :padded(sides) { sides.size == run_count(line.runs) }
+}
+
+// Returns the sides in the form that the claims' terms take.
+spec fn LineSides.listed(self) -> [Sides] {
+  if self is :padded(sides) { sides } else { [] }
+}
+
+proof fn line_gets_its_sides(lines: [Line], index: Int, sides: [Sides]) {
+  require 0 <= index < lines.size
 
   spec line = lines[index]
 
-  claim entries_in(line, next) == entries_on(lines, index)
-  claim total_width(line.runs, next, 0) == total_width(line.runs, sides_on(lines, index), 0)
+  require every at in 0..run_count(line.runs) {
+    sides_at(sides, at) == sides_by_rule(all_entries(lines), runs_in(lines[..index]) + at)
+  }
 
-  outline_reads_its_own_sides(line.runs, next, sides_on(lines, index), -1, 0, line.left)
+  claim entries_in(line, sides) == entries_on(lines, index)
+  claim total_width(line.runs, sides, 0) == total_width(line.runs, sides_on(lines, index), 0)
+
+  outline_reads_its_own_sides(line.runs, sides, sides_on(lines, index), -1, 0, line.left)
 }
 
 // Adds up the side padding that some runs are given, at any depth, whether or not it applies.
