@@ -85,8 +85,8 @@ pub fn lay_out(lines: [Line], font: Metrics, options: Options = Options {}) -> L
     line_sides = sides.on_line(at)
     proof line_gets_its_sides(lines, at, line_sides.listed())
     top = LineTop.of(free_from) else too_large()
-    gap_above = if at == 0 { 0 } else { options.gap }
-    next = place_line(line, line_sides, font, top, gap_above, options.grid)
+    above: Above = if at == 0 { :paragraph_top } else { :gap(options.gap) }
+    next = place_line(line, line_sides, font, top, above, options.grid)
     free_from = next.bounds.bottom + options.gap
     placed.push(next)
   }

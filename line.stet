@@ -34,14 +34,17 @@ pub data PlacedRun {
 // contents.
 pub data PlacedLine { bounds: Rect, baseline: Int, runs: List<PlacedRun> }
 
-// The line's top is at `free_from`, unless the grid moves it. The line before it ends `gap_above`
-// higher than that.
+// What's right above the place where a line would start with no grid: the top of the paragraph, or
+// the gap after the line before.
+type Above = paragraph_top | gap(Length)
+
+// The line's top is at `free_from`, unless the grid moves it.
 fn place_line(
   line: Line,
   line_sides: LineSides,
   font: Metrics,
   free_from: LineTop,
-  gap_above: Length,
+  above: Above,
   grid: Grid?,
 ) -> PlacedLine {
   spec sides = line_sides.listed()
@@ -53,7 +56,7 @@ fn place_line(
   claim never_collide(result.runs)
   claim keeps_contents_together(result.runs)
   claim has_possible_width(result)
-  claim is_snapped(result, free_from, gap_above, grid)
+  claim is_snapped(result, free_from, above, grid)
   claim spans_its_runs(result, line, sides)
   claim is_aligned(result, entries_in(line, sides), font)
   claim holds_its_rooms(result, entries_in(line, sides))
@@ -74,7 +77,7 @@ fn place_line(
   if bottom_height > top_height { grouping.groups[0].edge = :bottom }
 
   depth = grouping.groups[0].depth(height)
-  baseline = snap(free_from + depth, gap_above, grid)
+  baseline = snap(free_from + depth, above, grid)
   top = baseline - depth
   runs = List.filled_by(items.size, at => {
     spot = grouping.spots[at]
@@ -95,9 +98,9 @@ fn place_line(
 }
 
 // Returns where a baseline goes that would be at y if there were no grid.
-inline fn snap(y: Int, gap_above: Length, grid: Grid?) -> Int {
+inline fn snap(y: Int, above: Above, grid: Grid?) -> Int {
   claim if grid is some(rules) {
-    (result - rules.origin) % rules.step == 0 and is_right_move(result - y, gap_above, rules)
+    (result - rules.origin) % rules.step == 0 and is_right_move(result - y, above, rules)
   } else {
     result == y
   }
@@ -105,8 +108,14 @@ inline fn snap(y: Int, gap_above: Length, grid: Grid?) -> Int {
   Grid { step, origin, tolerance } = grid else return y
   miss = (y - origin).floor_mod(step)
 
-  // Whatever the tolerance, a line that moved up by more than the gap would overlap the one before.
-  if miss <= min(tolerance, gap_above) { y - miss } else { y - miss + step }
+  most_up = match above {
+    // A paragraph's first line never moves up.
+    :paragraph_top => 0
+    // Whatever the tolerance, a line that moved up by more would overlap the one before.
+    :gap(gap) => min(tolerance, gap)
+  }
+
+  if miss <= most_up { y - miss } else { y - miss + step }
 }
 
 inline fn Item.placed_on(self, baseline: Int) -> PlacedRun {

@@ -49,18 +49,22 @@ pub spec fn never_overlap(lines: [PlacedLine]) -> Bool {
 }
 
 // Whether a line that moved this far down, or up if it's negative, chose the right one of the two
-// grid lines around it. It goes up just if its miss is within both the tolerance and the gap.
-spec fn is_right_move(drop: Int, gap_above: Int, grid: Grid) -> Bool {
+// grid lines around it. The first line never goes up, and any other does just if its miss is within
+// both the tolerance and the gap.
+spec fn is_right_move(drop: Int, above: Above, grid: Grid) -> Bool {
   miss = if drop <= 0 { -drop } else { grid.step - drop }
-  -grid.step < drop < grid.step and (drop <= 0) == (miss <= grid.tolerance and miss <= gap_above)
+  -grid.step < drop < grid.step and match above {
+    :paragraph_top => drop >= 0
+    :gap(gap) => (drop <= 0) == (miss <= grid.tolerance and miss <= gap)
+  }
 }
 
 // Whether a line starts at `free_from`, or with a grid, has moved from there to the right grid
 // line.
-spec fn is_snapped(line: PlacedLine, free_from: Int, gap_above: Int, grid: Grid?) -> Bool {
+spec fn is_snapped(line: PlacedLine, free_from: Int, above: Above, grid: Grid?) -> Bool {
   match grid {
     some(rules) => (line.baseline - rules.origin) % rules.step == 0
-      and is_right_move(line.bounds.top - free_from, gap_above, rules)
+      and is_right_move(line.bounds.top - free_from, above, rules)
     none => line.bounds.top == free_from
   }
 }
@@ -68,9 +72,9 @@ spec fn is_snapped(line: PlacedLine, free_from: Int, gap_above: Int, grid: Grid?
 spec fn is_stacked(lines: [PlacedLine], options: Options) -> Bool {
   every at, line in lines {
     if at == 0 {
-      is_snapped(line, options.top, 0, options.grid)
+      is_snapped(line, options.top, :paragraph_top, options.grid)
     } else {
-      is_snapped(line, lines[at - 1].bounds.bottom + options.gap, options.gap, options.grid)
+      is_snapped(line, lines[at - 1].bounds.bottom + options.gap, :gap(options.gap), options.grid)
     }
   }
 }
