@@ -1,23 +1,29 @@
 // Resolves each run's alignment, before the line's height is known.
 //
-// A group is a set of runs that move as one. The first holds the paragraph's font and all that's
-// aligned to it, directly or through boxes. Each `:top` or `:bottom` run starts another.
+// A group is a set of runs that move as one. The text's group is the paragraph's font and all
+// that's aligned to it, directly or through boxes. Each `:top` or `:bottom` run starts a tied
+// group.
 
 part of baselines
 
+// How much of its line a run, the font or a whole group takes up, above and below its baseline. A
+// group's baseline is the line's own, or that of the run that ties it.
+data Room { above: Reach, below: Reach }
+
+inline fn Room.height(self) -> Int { @above + @below }
+
 type Edge = top | bottom
 
-// `above` and `below` are how far the group's rooms reach from the baseline of its first member.
-data Group { edge: Edge, above: Reach, below: Reach }
+data TiedGroup { edge: Edge, room: Room }
 
-// The index of an item's group, and how far the item's baseline is above that group's.
-data Spot { group: Size, rise: Rise }
+// `:tied` has an index into a Grouping's `tied`.
+type Group = text | tied(Size)
+
+// An item's group, and how far the item's baseline is above that group's.
+data Spot { group: Group, rise: Rise }
 
 // There is a spot for each item.
-data Grouping { groups: List<Group>, spots: List<Spot> }
-
-// How much of its line a run or the font takes up, above and below its own baseline.
-data Room { above: Reach, below: Reach }
+data Grouping { text: Room, tied: List<TiedGroup>, spots: List<Spot> }
 
 inline fn room_of(metrics: Metrics, padding: Padding) -> Room {
   leading = max((metrics.line_height else 0) - metrics.ascent - metrics.descent, 0)
@@ -50,77 +56,98 @@ fn attachment(align: Align, own: Metrics, parent: Metrics) -> Attachment {
 fn group_items(items: [Item], font: Metrics) -> Grouping {
   proved require boxes_come_first(items)
   claim if items.size <= safe_count { too_large never called }
-  claim every group in result.groups {
-    max(group.above, group.below) <= (2 * items.size + 1) * (1 << 32)
-  }
-
   claim result.spots.size == items.size
-  claim covers(result.groups, result.spots, items, font)
+
+  // The compiler uses this one to drop an index check for each run.
+  claim every spot in result.spots {
+    if spot.group is :tied(index) { index < result.tied.size }
+  }
+
+  claim is_grouping_of(result, items, font)
   claim every at in 0..items.size { is_attached(result.spots, items, font, at) }
-  claim result.groups.size == items.map(entry_of).count(is_tied) + 1
-  claim is_numbered(result.groups, result.spots, items.map(entry_of))
-  claim has_leaders(result.groups, result.spots, items)
-  claim every index, group in result.groups {
-    reaches_above(result.spots, items, font, index, group.above)
-  }
+  claim result.tied.size == items.map(entry_of).count(is_tied)
+  claim reaches_at_most(result, (2 * items.size + 1) * (1 << 32))
 
-  claim every index, group in result.groups {
-    reaches_below(result.spots, items, font, index, group.below)
-  }
-
-  font_room = room_of(font, Padding {})
-  var groups: List<Group> = [Group { edge: :top, above: font_room.above, below: font_room.below }]
-  var spots = List<Spot>()
-  spots.reserve(items.size)
+  var grouping = Grouping { text: room_of(font, Padding {}), tied: [], spots: [] }
+  grouping.spots.reserve(items.size)
   for at, item in items {
-    invariant spots.size == at and covers(groups, spots, items, font)
-    invariant every spot in spots { spot.rise.abs() <= at * (1 << 32) }
+    invariant grouping.spots.size == at
+    invariant is_grouping_of(grouping, items, font)
+    invariant grouping.tied.size == items.map(entry_of)[..at].count(is_tied)
+    invariant reaches_at_most(grouping, (2 * at + 1) * (1 << 32))
+    invariant every spot in grouping.spots { spot.rise.abs() <= at * (1 << 32) }
 
     run = item.run
     room = room_of(run.metrics, run.padding)
     (parent, parent_spot) = match item.parent {
-      some(box) => (items[box].run.metrics, spots[box])
-      none => (font, Spot { group: 0, rise: 0 })
+      some(box) => (items[box].run.metrics, grouping.spots[box])
+      none => (font, Spot { group: :text, rise: 0 })
     }
 
     match attachment(run.align, run.metrics, parent) {
       :to_edge(edge) => {
-        spots.push(Spot { group: groups.size, rise: 0 })
-        groups.push(Group { edge, above: room.above, below: room.below })
+        grouping.spots.push(Spot { group: :tied(grouping.tied.size), rise: 0 })
+        grouping.tied.push(TiedGroup { edge, room })
       }
       :above_parent(shift) => {
         rise = Rise.of(parent_spot.rise + shift) else too_large()
-        spots.push(Spot { group: parent_spot.group, rise })
-        edit group = groups[parent_spot.group]
-        group.above = max(group.above, room.above + rise)
-        group.below = max(group.below, room.below - rise)
+        grouping.spots.push(Spot { group: parent_spot.group, rise })
+        edit shared = match parent_spot.group {
+          :text => grouping.text
+          :tied(index) => grouping.tied[index].room
+        }
+
+        shared.above = max(shared.above, room.above + rise)
+        shared.below = max(shared.below, room.below - rise)
       }
     }
   }
 
-  Grouping { groups, spots }
+  grouping
 }
 
-// Returns the height of the tallest group at an edge, or 0 if there are none.
-fn Grouping.tallest(self, edge: Edge) -> Int {
-  claim result == 0
-    or any group in @groups { group.edge == edge and group.above + group.below == result }
-  claim every group in @groups {
-    if group.edge == edge { group.above + group.below <= result }
+// `depth` is how far the line's baseline is below its top.
+data LineSize { height: Int, depth: Int }
+
+inline fn Grouping.line_size(self) -> LineSize {
+  (top_height, bottom_height) = @tallest_tied()
+
+  // A tied run enlarges its line only when it's taller than the rest combined.
+  if max(top_height, bottom_height) <= @text.height() {
+    return LineSize { height: @text.height(), depth: @text.above }
   }
 
-  var height = 0
-  for group in @groups {
-    if group.edge == edge { height = max(height, group.above + group.below) }
+  // The text then stays by the taller one's edge, and by the top if they're equal.
+  if top_height >= bottom_height {
+    LineSize { height: top_height, depth: @text.above }
+  } else {
+    LineSize { height: bottom_height, depth: bottom_height - @text.below }
   }
-
-  height
 }
 
-// Returns how far the group's baseline is below the top of a line of this height.
-inline fn Group.depth(self, height: Int) -> Int {
-  match @edge {
-    :top => @above
-    :bottom => height - @below
+// Returns the heights of the tallest group at the top and at the bottom, or 0 where there's none.
+fn Grouping.tallest_tied(self) -> (Int, Int) {
+  claim is_tallest_at(:top, result.0, @tied) and is_tallest_at(:bottom, result.1, @tied)
+
+  var top = 0, bottom = 0
+  for at, group in @tied {
+    invariant is_tallest_at(:top, top, @tied[..at]) and is_tallest_at(:bottom, bottom, @tied[..at])
+
+    match group.edge {
+      :top => top = max(top, group.room.height())
+      :bottom => bottom = max(bottom, group.room.height())
+    }
+  }
+
+  (top, bottom)
+}
+
+// Returns how far a group's baseline is below the top of its line.
+inline fn Grouping.depth_of(self, group: Group, line: LineSize) -> Int {
+  :tied(index) = group else return line.depth
+  TiedGroup { edge, room } = @tied[index]
+  match edge {
+    :top => room.above
+    :bottom => line.height - room.below
   }
 }

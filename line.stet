@@ -67,33 +67,19 @@ fn place_line(
   proof outline_is_orderly(line.runs, sides, -1, 0, line.left)
   proof outline_keeps_contents_together(line.runs, sides, -1, 0, line.left)
   Row { items, right } = flatten(line, line_sides)
-  var grouping = group_items(items, font)
-  spec groups = grouping.groups
-  top_height = grouping.tallest(:top)
-  bottom_height = grouping.tallest(:bottom)
-  height = max(top_height, bottom_height)
-
-  // If a tied run makes the line taller, the line's own baseline stays by the same edge.
-  if bottom_height > top_height { grouping.groups[0].edge = :bottom }
-
-  depth = grouping.groups[0].depth(height)
-  baseline = snap(free_from + depth, above, grid)
-  top = baseline - depth
+  grouping = group_items(items, font)
+  size = grouping.line_size()
+  baseline = snap(free_from + size.depth, above, grid)
+  top = baseline - size.depth
   runs = List.filled_by(items.size, at => {
     spot = grouping.spots[at]
-    items[at].placed_on(top + grouping.groups[spot.group].depth(height) - spot.rise)
+    items[at].placed_on(top + grouping.depth_of(spot.group, size) - spot.rise)
   })
 
-  bounds = Rect { left: line.left, top, right, bottom: top + height }
+  bounds = Rect { left: line.left, top, right, bottom: top + size.height }
   placed = PlacedLine { bounds, baseline, runs }
-  proof stays_by_tallest_group(
-    placed,
-    items,
-    grouping.spots,
-    groups,
-    font,
-    bottom_height > top_height,
-  )
+  proof groups_touch_their_edges(placed, items, grouping, font)
+  proof text_stays_by_tallest(placed, items, grouping, font)
   placed
 }
 

@@ -2,19 +2,52 @@
 
 part of baselines
 
-// Whether each group reaches at least as far as its members do.
-spec fn covers(groups: [Group], spots: [Spot], items: [Item], font: Metrics) -> Bool {
-  groups.size > 0
-    and spots.size <= items.size
-    and groups[0].above >= room_above(font, 0)
-    and groups[0].below >= room_below(font, 0)
-    and every at, spot in spots {
-      spot.group < groups.size
-        and groups[spot.group].above
-          >= room_above(items[at].run.metrics, items[at].run.padding.top) + spot.rise
-        and groups[spot.group].below
-          >= room_below(items[at].run.metrics, items[at].run.padding.bottom) - spot.rise
+// Numbers the groups as `group_of` does.
+spec fn number_of(group: Group) -> Int {
+  if group is :tied(index) { index + 1 } else { 0 }
+}
+
+spec fn reach_above(spot: Spot, item: Item) -> Int {
+  room_above(item.run.metrics, item.run.padding.top) + spot.rise
+}
+
+spec fn reach_below(spot: Spot, item: Item) -> Int {
+  room_below(item.run.metrics, item.run.padding.bottom) - spot.rise
+}
+
+// Whether a grouping is right for as many of the items as it has spots for.
+spec fn is_grouping_of(grouping: Grouping, items: [Item], font: Metrics) -> Bool {
+  grouping.spots.size <= items.size
+    and covers(grouping, items, font)
+    and is_numbered(grouping, items.map(entry_of))
+    and has_leaders(grouping, items)
+    and is_filled(grouping.text, 0, grouping.spots, items, font)
+    and every index, group in grouping.tied {
+      is_filled(group.room, index + 1, grouping.spots, items, font)
     }
+}
+
+spec fn reaches_at_most(grouping: Grouping, limit: Int) -> Bool {
+  max(grouping.text.above, grouping.text.below) <= limit
+    and every group in grouping.tied { max(group.room.above, group.room.below) <= limit }
+}
+
+// Whether each group reaches at least as far as its members do.
+spec fn covers(grouping: Grouping, items: [Item], font: Metrics) -> Bool {
+  grouping.spots.size <= items.size
+    and grouping.text.above >= room_above(font, 0)
+    and grouping.text.below >= room_below(font, 0)
+    and every at, spot in grouping.spots {
+      match spot.group {
+        :text => holds(grouping.text, spot, items[at])
+        :tied(index) =>
+          index < grouping.tied.size and holds(grouping.tied[index].room, spot, items[at])
+      }
+    }
+}
+
+spec fn holds(room: Room, spot: Spot, item: Item) -> Bool {
+  room.above >= reach_above(spot, item) and room.below >= reach_below(spot, item)
 }
 
 // Whether an item that follows its parent is in its parent's group, at the right distance from it.
@@ -29,7 +62,7 @@ spec fn is_attached(spots: [Spot], items: [Item], font: Metrics, at: Int) -> Boo
       )
     none => is_shifted(
       spots[at],
-      Spot { group: 0, rise: 0 },
+      Spot { group: :text, rise: 0 },
       attachment(item.run.align, item.run.metrics, font),
     )
   }
@@ -42,85 +75,118 @@ spec fn is_shifted(spot: Spot, parent: Spot, how: Attachment) -> Bool {
 }
 
 // Whether each item is in the group that the rules give it, and a tied item's group is at its edge.
-spec fn is_numbered(groups: [Group], spots: [Spot], items: [Entry]) -> Bool {
-  spots.size <= items.size and every at, spot in spots {
-    spot.group == group_of(items, at)
-      and spot.group < groups.size
-      and (if items[at].align is :top { spot.group > 0 and groups[spot.group].edge is :top })
-      and (if items[at].align is :bottom { spot.group > 0 and groups[spot.group].edge is :bottom })
+spec fn is_numbered(grouping: Grouping, entries: [Entry]) -> Bool {
+  grouping.spots.size <= entries.size and every at, spot in grouping.spots {
+    number_of(spot.group) == group_of(entries, at)
+      and if is_tied(entries[at]) {
+        spot.group is :tied(index)
+          and index < grouping.tied.size
+          and (grouping.tied[index].edge is :top) == (entries[at].align is :top)
+      }
   }
 }
 
-// Whether each group but the first has a run that ties it to its edge, and the first is at the top.
-spec fn has_leaders(groups: [Group], spots: [Spot], items: [Item]) -> Bool {
-  spots.size <= items.size and every index, group in groups {
+// Whether each group at the top has a run that ties it there.
+spec fn has_leaders(grouping: Grouping, items: [Item]) -> Bool {
+  grouping.spots.size <= items.size and every index, group in grouping.tied {
     if group.edge is :top {
-      index == 0 or any at, spot in spots { spot.group == index and items[at].run.align is :top }
-    } else {
-      index > 0
+      any at, spot in grouping.spots {
+        number_of(spot.group) == index + 1 and items[at].run.align is :top
+      }
     }
   }
 }
 
-// Whether some member of a group reaches exactly this far.
-spec fn reaches_above(spots: [Spot], items: [Item], font: Metrics, group: Int, above: Int) -> Bool {
-  (group == 0 and above == room_above(font, 0)) or any at, spot in spots {
-    spot.group == group
-      and above == room_above(items[at].run.metrics, items[at].run.padding.top) + spot.rise
+// Whether some member of the group with this number reaches right to the top of its room, and some
+// member to the bottom.
+spec fn is_filled(room: Room, number: Int, spots: [Spot], items: [Item], font: Metrics) -> Bool {
+  spots.size <= items.size
+    and ((number == 0 and room.above == room_above(font, 0)) or any at, spot in spots {
+      number_of(spot.group) == number and room.above == reach_above(spot, items[at])
+    })
+    and ((number == 0 and room.below == room_below(font, 0)) or any at, spot in spots {
+      number_of(spot.group) == number and room.below == reach_below(spot, items[at])
+    })
+}
+
+spec fn is_tallest_at(edge: Edge, height: Int, groups: [TiedGroup]) -> Bool {
+  (height == 0 or any group in groups { group.edge == edge and group.room.height() == height })
+    and every group in groups {
+      if group.edge == edge { group.room.height() <= height }
+    }
+}
+
+spec fn tied_baseline(line: PlacedLine, group: TiedGroup) -> Int {
+  match group.edge {
+    :top => line.bounds.top + group.room.above
+    :bottom => line.bounds.bottom - group.room.below
   }
 }
 
-spec fn reaches_below(spots: [Spot], items: [Item], font: Metrics, group: Int, below: Int) -> Bool {
-  (group == 0 and below == room_below(font, 0)) or any at, spot in spots {
-    spot.group == group
-      and below == room_below(items[at].run.metrics, items[at].run.padding.bottom) - spot.rise
-  }
+// Whether each group fits in the line, and each run is at its spot in its group.
+spec fn is_placed_by(line: PlacedLine, grouping: Grouping) -> Bool {
+  line.runs.size == grouping.spots.size
+    and line.bounds.top <= line.baseline - grouping.text.above
+    and line.baseline + grouping.text.below <= line.bounds.bottom
+    and (every group in grouping.tied {
+      group.room.height() <= line.bounds.bottom - line.bounds.top
+    })
+    and every at, spot in grouping.spots {
+      baseline = line.runs[at].baseline + spot.rise
+      match spot.group {
+        :text => baseline == line.baseline
+        :tied(index) =>
+          index < grouping.tied.size and baseline == tied_baseline(line, grouping.tied[index])
+      }
+    }
 }
 
-// `is_low` says that the first group was moved to the line's bottom.
-proof fn stays_by_tallest_group(
+// A group touches an edge of its line just if its room does.
+proof fn groups_touch_their_edges(
   line: PlacedLine,
   items: [Item],
-  spots: [Spot],
-  groups: [Group],
+  grouping: Grouping,
   font: Metrics,
-  is_low: Bool,
 ) {
   spec entries = items.map(entry_of)
-  spec height = line.bounds.bottom - line.bounds.top
+  spec top = line.bounds.top
+  spec bottom = line.bounds.bottom
 
-  require spots.size == items.size, line.runs.size == items.size
-  require covers(groups, spots, items, font), is_numbered(groups, spots, entries)
-  require has_leaders(groups, spots, items)
-  require every index, group in groups {
-    reaches_above(spots, items, font, index, group.above)
-      and reaches_below(spots, items, font, index, group.below)
+  require line.runs.size == items.size,
+    is_grouping_of(grouping, items, font),
+    is_placed_by(line, grouping)
+
+  claim touches_top(line, entries, font, 0) == (line.baseline - grouping.text.above == top)
+  claim touches_bottom(line, entries, font, 0) == (line.baseline + grouping.text.below == bottom)
+  claim every index, group in grouping.tied {
+    touches_top(line, entries, font, index + 1)
+      == (tied_baseline(line, group) - group.room.above == top)
   }
 
-  require every group in groups { group.above + group.below <= height }
-  require is_low
-    != any group in groups { group.edge is :top and group.above + group.below == height }
-  require line.baseline == baseline_in(line, groups[0], is_low)
-  require every at, spot in spots {
-    is_at_bottom = if spot.group == 0 { is_low } else { groups[spot.group].edge is :bottom }
-    line.runs[at].baseline == baseline_in(line, groups[spot.group], is_at_bottom) - spot.rise
-  }
-
-  claim stays_by_tallest(line, entries, font)
-
-  prove if is_low {
-    touches_bottom(line, entries, font, 0)
-  } else {
-    touches_top(line, entries, font, 0)
-  }
-
-  prove every index, group in groups {
-    if group.above + group.below == height { touches_bottom(line, entries, font, index) }
+  claim every index, group in grouping.tied {
+    touches_bottom(line, entries, font, index + 1)
+      == (tied_baseline(line, group) + group.room.below == bottom)
   }
 }
 
-spec fn baseline_in(line: PlacedLine, group: Group, is_at_bottom: Bool) -> Int {
-  if is_at_bottom { line.bounds.bottom - group.below } else { line.bounds.top + group.above }
+proof fn text_stays_by_tallest(line: PlacedLine, items: [Item], grouping: Grouping, font: Metrics) {
+  spec height = line.bounds.bottom - line.bounds.top
+  spec is_filled_from_top = any group in grouping.tied {
+    group.edge is :top and group.room.height() == height
+  }
+
+  require line.runs.size == items.size,
+    is_grouping_of(grouping, items, font),
+    is_placed_by(line, grouping)
+  require if is_filled_from_top {
+    line.baseline - grouping.text.above == line.bounds.top
+  } else {
+    line.baseline + grouping.text.below == line.bounds.bottom
+  }
+
+  claim stays_by_tallest(line, items.map(entry_of), font)
+
+  groups_touch_their_edges(line, items, grouping, font)
 }
 
 spec fn is_the_fonts_room(line: PlacedLine, font: Metrics) -> Bool {
