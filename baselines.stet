@@ -10,9 +10,13 @@ must only panic explicitly
 must terminate
 
 part input, limits, walk, parts, sides, flatten, groups, line, pieces, selection
-part outline, rules, links
-part proofs/sides, proofs/flatten, proofs/groups, proofs/outline, proofs/pieces, proofs/harm
-part proofs/ends, proofs/moves, proofs/parts
+
+// What the claims mean.
+part terms/input, terms/limits, terms/lines, terms/pieces, terms/selection
+
+// Why they hold.
+part proofs/outline, proofs/parts, proofs/sides, proofs/flatten, proofs/groups, proofs/even_spacing
+part proofs/moves, proofs/pieces, proofs/pieces_form_whole_runs, proofs/ends
 
 pub data Options {
   // Where the paragraph starts, such as the bottom of the one before it.

@@ -24,6 +24,7 @@ spec fn run_count(runs: [Run]) -> Int {
   1 + inside + run_count(runs[1..])
 }
 
+// A run that's past the end of `sides` has no padding there, so with an empty list none has any.
 spec fn sides_at(sides: [Sides], at: Int) -> Sides { sides.get(at) else Sides {} }
 
 // A leaf has its own width, and a box is as wide as its contents. Each adds its sides, which for

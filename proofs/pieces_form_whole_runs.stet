@@ -1,4 +1,5 @@
-// What follows for any pieces that are linked by the rules.
+// Pieces that are linked by the rules make up whole runs. Each id has one start and one end, each
+// piece lies within its run's width, and pieces that overlap agree on how far along it they are.
 
 part of baselines
 

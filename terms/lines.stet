@@ -1,5 +1,5 @@
-// The terms in which the package's claims are written. They describe finished positions, and call
-// none of the code that works those out.
+// The terms in which the claims about lines and their runs are written. They describe finished
+// positions, and call none of the code that works those out.
 
 part of baselines
 
