@@ -7,7 +7,7 @@ spec fn is_the_fonts_room(line: PlacedLine, font: Metrics) -> Bool {
     and line.bounds.bottom == line.baseline + room_below(font, 0)
 }
 
-proof fn fitting_runs_add_no_height(line: PlacedLine, items: [Entry], font: Metrics) {
-  require is_tight(line, items, font), fits_the_font(line, items, font)
+proof fn fitting_runs_add_no_height(line: PlacedLine, entries: [Entry], font: Metrics) {
+  require is_tight(line, entries, font), fits_the_font(line, entries, font)
   claim is_the_fonts_room(line, font)
 }

@@ -2,12 +2,12 @@
 
 part of baselines
 
-spec fn follows_the_rules(line: PlacedLine, items: [Entry], font: Metrics) -> Bool {
-  is_aligned(line, items, font)
-    and holds_its_rooms(line, items)
-    and keeps_its_ties(line, items, font)
-    and is_tight(line, items, font)
-    and stays_by_tallest(line, items, font)
+spec fn follows_the_rules(line: PlacedLine, entries: [Entry], font: Metrics) -> Bool {
+  is_aligned(line, entries, font)
+    and holds_its_rooms(line, entries)
+    and keeps_its_ties(line, entries, font)
+    and is_tight(line, entries, font)
+    and stays_by_tallest(line, entries, font)
 }
 
 // Returns how much lower a run is in b than in a.
@@ -16,81 +16,88 @@ spec fn drop_at(a: PlacedLine, b: PlacedLine, at: Int) -> Int {
 }
 
 // Whether the runs of each group all drop by as much, and those of group 0 as the line's baseline.
-spec fn groups_stay_whole(a: PlacedLine, b: PlacedLine, items: [Entry]) -> Bool {
-  every i in 0..items.size {
-    (if group_of(items, i) == 0 { drop_at(a, b, i) == b.baseline - a.baseline })
-      and every j in 0..items.size {
-        if group_of(items, i) == group_of(items, j) { drop_at(a, b, i) == drop_at(a, b, j) }
+spec fn groups_stay_whole(a: PlacedLine, b: PlacedLine, entries: [Entry]) -> Bool {
+  every i in 0..entries.size {
+    (if group_of(entries, i) == 0 { drop_at(a, b, i) == b.baseline - a.baseline })
+      and every j in 0..entries.size {
+        if group_of(entries, i) == group_of(entries, j) { drop_at(a, b, i) == drop_at(a, b, j) }
       }
   }
 }
 
-// Returns the index of the tied item that an item moves with, or -1 if it's in group 0.
-spec fn leader_of(items: [Entry], at: Int) -> Int {
+// Returns the index of the tied run that a run moves with, or -1 if it's in group 0.
+spec fn leader_of(entries: [Entry], at: Int) -> Int {
   decreases max(at, 0)
-  claim result == -1 or (0 <= result < items.size and is_tied(items[result]))
-  claim group_of(items, at) == if result < 0 { 0 } else { items[..result].count(is_tied) + 1 }
+  claim result == -1 or (0 <= result < entries.size and is_tied(entries[result]))
+  claim group_of(entries, at) == if result < 0 { 0 } else { entries[..result].count(is_tied) + 1 }
 
-  item = items.get(at) else return -1
-  if is_tied(item) { return at }
-  if 0 <= item.parent < at { leader_of(items, item.parent) } else { -1 }
+  entry = entries.get(at) else return -1
+  if is_tied(entry) { return at }
+  if 0 <= entry.parent < at { leader_of(entries, entry.parent) } else { -1 }
 }
 
 proof fn drops_with_its_leader(
   a: PlacedLine,
   b: PlacedLine,
-  items: [Entry],
+  entries: [Entry],
   font: Metrics,
   at: Int,
 ) {
   decreases max(at, 0)
-  require is_aligned(a, items, font), is_aligned(b, items, font), 0 <= at < items.size
+  require is_aligned(a, entries, font), is_aligned(b, entries, font), 0 <= at < entries.size
 
-  spec leader = leader_of(items, at)
+  spec leader = leader_of(entries, at)
 
   claim drop_at(a, b, at)
     == if leader < 0 { b.baseline - a.baseline } else { drop_at(a, b, leader) }
 
-  if items[at].parent >= 0 { drops_with_its_leader(a, b, items, font, items[at].parent) }
+  if entries[at].parent >= 0 {
+    drops_with_its_leader(a, b, entries, font, entries[at].parent)
+  }
 }
 
-proof fn alignment_keeps_groups_whole(a: PlacedLine, b: PlacedLine, items: [Entry], font: Metrics) {
-  require is_aligned(a, items, font), is_aligned(b, items, font)
-  claim groups_stay_whole(a, b, items)
+proof fn alignment_keeps_groups_whole(
+  a: PlacedLine,
+  b: PlacedLine,
+  entries: [Entry],
+  font: Metrics,
+) {
+  require is_aligned(a, entries, font), is_aligned(b, entries, font)
+  claim groups_stay_whole(a, b, entries)
 
-  prove every i in 0..items.size {
-    every j in 0..items.size {
-      if group_of(items, i) == group_of(items, j) { drop_at(a, b, i) == drop_at(a, b, j) }
+  prove every i in 0..entries.size {
+    every j in 0..entries.size {
+      if group_of(entries, i) == group_of(entries, j) { drop_at(a, b, i) == drop_at(a, b, j) }
     }
   } by {
     // Two runs in one group have the same leader, and each drops with it.
-    drops_with_its_leader(a, b, items, font, i)
-    drops_with_its_leader(a, b, items, font, j)
+    drops_with_its_leader(a, b, entries, font, i)
+    drops_with_its_leader(a, b, entries, font, j)
   }
 }
 
 // The group that fills a has to fit in b too.
-proof fn is_no_taller(a: PlacedLine, b: PlacedLine, items: [Entry], font: Metrics) {
-  require a.runs.size == items.size, groups_stay_whole(a, b, items)
-  require is_tight(a, items, font), is_tight(b, items, font), holds_its_rooms(b, items)
+proof fn is_no_taller(a: PlacedLine, b: PlacedLine, entries: [Entry], font: Metrics) {
+  require a.runs.size == entries.size, groups_stay_whole(a, b, entries)
+  require is_tight(a, entries, font), is_tight(b, entries, font), holds_its_rooms(b, entries)
   claim a.bounds.bottom - a.bounds.top <= b.bounds.bottom - b.bounds.top
 }
 
-proof fn rules_fix_the_shape(a: PlacedLine, b: PlacedLine, items: [Entry], font: Metrics) {
-  require follows_the_rules(a, items, font), follows_the_rules(b, items, font)
+proof fn rules_fix_the_shape(a: PlacedLine, b: PlacedLine, entries: [Entry], font: Metrics) {
+  require follows_the_rules(a, entries, font), follows_the_rules(b, entries, font)
   require a.bounds.left == b.bounds.left, a.bounds.right == b.bounds.right
   claim is_only_moved(a, b)
 
   spec drop = b.bounds.top - a.bounds.top
-  alignment_keeps_groups_whole(a, b, items, font)
-  is_no_taller(a, b, items, font)
-  is_no_taller(b, a, items, font)
-  prove every at, item in items {
-    if is_tied(item) { drop_at(a, b, at) == drop }
+  alignment_keeps_groups_whole(a, b, entries, font)
+  is_no_taller(a, b, entries, font)
+  is_no_taller(b, a, entries, font)
+  prove every at, entry in entries {
+    if is_tied(entry) { drop_at(a, b, at) == drop }
   }
 
   prove b.baseline - a.baseline == drop
-  prove every at in 0..items.size { drop_at(a, b, at) == drop } by {
-    drops_with_its_leader(a, b, items, font, at)
+  prove every at in 0..entries.size { drop_at(a, b, at) == drop } by {
+    drops_with_its_leader(a, b, entries, font, at)
   }
 }

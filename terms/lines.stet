@@ -119,41 +119,46 @@ spec fn spans_its_runs(placed: PlacedLine, line: Line, sides: [Sides]) -> Bool {
     and placed.bounds.right == line.left + total_width(line.runs, sides, 0)
 }
 
-spec fn has_shape_of(run: PlacedRun, item: Entry) -> Bool {
-  run.id == item.id
-    and (run.parent else -1) == item.parent
-    and run.bounds.left == item.left
-    and run.bounds.right == item.right
-    and run.content.left == item.left + item.sides.left
-    and run.content.right == item.right - item.sides.right
-    and run.content.top == run.baseline - item.metrics.ascent
-    and run.content.bottom == run.baseline + item.metrics.descent
-    and run.bounds.top == run.content.top - item.padding.top
-    and run.bounds.bottom == run.content.bottom + item.padding.bottom
+spec fn has_shape_of(run: PlacedRun, entry: Entry) -> Bool {
+  run.id == entry.id
+    and (run.parent else -1) == entry.parent
+    and run.bounds.left == entry.left
+    and run.bounds.right == entry.right
+    and run.content.left == entry.left + entry.sides.left
+    and run.content.right == entry.right - entry.sides.right
+    and run.content.top == run.baseline - entry.metrics.ascent
+    and run.content.bottom == run.baseline + entry.metrics.descent
+    and run.bounds.top == run.content.top - entry.padding.top
+    and run.bounds.bottom == run.content.bottom + entry.padding.bottom
 }
 
-spec fn is_aligned(line: PlacedLine, items: [Entry], font: Metrics) -> Bool {
-  line.runs.size == items.size and every at, item in items {
-    has_shape_of(line.runs[at], item)
-      and if item.parent >= 0 {
-        box = item.parent
+spec fn is_aligned(line: PlacedLine, entries: [Entry], font: Metrics) -> Bool {
+  line.runs.size == entries.size and every at, entry in entries {
+    has_shape_of(line.runs[at], entry)
+      and if entry.parent >= 0 {
+        box = entry.parent
         box < at
-          and follows_parent(item.align, line.runs[at], items[box].metrics, line.runs[box].baseline)
+          and follows_parent(
+            entry.align,
+            line.runs[at],
+            entries[box].metrics,
+            line.runs[box].baseline,
+          )
       } else {
-        follows_parent(item.align, line.runs[at], font, line.baseline)
+        follows_parent(entry.align, line.runs[at], font, line.baseline)
       }
   }
 }
 
-spec fn is_tied(item: Entry) -> Bool { item.align is :top | :bottom }
+spec fn is_tied(entry: Entry) -> Bool { entry.align is :top | :bottom }
 
-// Returns n for the nth tied item and all that moves with it, and 0 for the rest of the line.
-spec fn group_of(items: [Entry], at: Int) -> Int {
+// Returns n for the nth tied run and all that moves with it, and 0 for the rest of the line.
+spec fn group_of(entries: [Entry], at: Int) -> Int {
   decreases max(at, 0)
 
-  item = items.get(at) else return 0
-  if is_tied(item) { return items[..at].count(is_tied) + 1 }
-  if 0 <= item.parent < at { group_of(items, item.parent) } else { 0 }
+  entry = entries.get(at) else return 0
+  if is_tied(entry) { return entries[..at].count(is_tied) + 1 }
+  if 0 <= entry.parent < at { group_of(entries, entry.parent) } else { 0 }
 }
 
 spec fn leading_of(metrics: Metrics) -> Int {
@@ -169,78 +174,78 @@ spec fn room_below(metrics: Metrics, padding: Int) -> Int {
   metrics.descent + max(leading_of(metrics) - leading_of(metrics) / 2, padding)
 }
 
-spec fn room_top(run: PlacedRun, item: Entry) -> Int {
-  run.baseline - room_above(item.metrics, item.padding.top)
+spec fn room_top(run: PlacedRun, entry: Entry) -> Int {
+  run.baseline - room_above(entry.metrics, entry.padding.top)
 }
 
-spec fn room_bottom(run: PlacedRun, item: Entry) -> Int {
-  run.baseline + room_below(item.metrics, item.padding.bottom)
+spec fn room_bottom(run: PlacedRun, entry: Entry) -> Int {
+  run.baseline + room_below(entry.metrics, entry.padding.bottom)
 }
 
 // Whether every run's room lies between two heights.
-spec fn are_rooms_between(runs: [PlacedRun], items: [Entry], top: Int, bottom: Int) -> Bool {
-  runs.size == items.size and every at, run in runs {
-    top <= room_top(run, items[at]) and room_bottom(run, items[at]) <= bottom
+spec fn are_rooms_between(runs: [PlacedRun], entries: [Entry], top: Int, bottom: Int) -> Bool {
+  runs.size == entries.size and every at, run in runs {
+    top <= room_top(run, entries[at]) and room_bottom(run, entries[at]) <= bottom
   }
 }
 
-spec fn holds_its_rooms(line: PlacedLine, items: [Entry]) -> Bool {
-  are_rooms_between(line.runs, items, line.bounds.top, line.bounds.bottom)
+spec fn holds_its_rooms(line: PlacedLine, entries: [Entry]) -> Bool {
+  are_rooms_between(line.runs, entries, line.bounds.top, line.bounds.bottom)
 }
 
 // Whether some room in a group is right at the line's top. The paragraph's font is in group 0.
-spec fn touches_top(line: PlacedLine, items: [Entry], font: Metrics, group: Int) -> Bool {
+spec fn touches_top(line: PlacedLine, entries: [Entry], font: Metrics, group: Int) -> Bool {
   (group == 0 and line.baseline - room_above(font, 0) == line.bounds.top)
     or any at, run in line.runs {
-      at < items.size
-        and group_of(items, at) == group
-        and room_top(run, items[at]) == line.bounds.top
+      at < entries.size
+        and group_of(entries, at) == group
+        and room_top(run, entries[at]) == line.bounds.top
     }
 }
 
-spec fn touches_bottom(line: PlacedLine, items: [Entry], font: Metrics, group: Int) -> Bool {
+spec fn touches_bottom(line: PlacedLine, entries: [Entry], font: Metrics, group: Int) -> Bool {
   (group == 0 and line.baseline + room_below(font, 0) == line.bounds.bottom)
     or any at, run in line.runs {
-      at < items.size
-        and group_of(items, at) == group
-        and room_bottom(run, items[at]) == line.bounds.bottom
+      at < entries.size
+        and group_of(entries, at) == group
+        and room_bottom(run, entries[at]) == line.bounds.bottom
     }
 }
 
-spec fn keeps_its_ties(line: PlacedLine, items: [Entry], font: Metrics) -> Bool {
-  every at, item in items {
-    (if item.align is :top { touches_top(line, items, font, group_of(items, at)) })
-      and (if item.align is :bottom { touches_bottom(line, items, font, group_of(items, at)) })
+spec fn keeps_its_ties(line: PlacedLine, entries: [Entry], font: Metrics) -> Bool {
+  every at, entry in entries {
+    (if entry.align is :top { touches_top(line, entries, font, group_of(entries, at)) })
+      and (if entry.align is :bottom { touches_bottom(line, entries, font, group_of(entries, at)) })
   }
 }
 
 // Whether the line has room for the font, and one group alone fills it from top to bottom. Since
 // everything fits, the line is then exactly as tall as its tallest group. So it's taller than
-// group 0 only if some tied item is.
-spec fn is_tight(line: PlacedLine, items: [Entry], font: Metrics) -> Bool {
+// group 0 only if some tied run is.
+spec fn is_tight(line: PlacedLine, entries: [Entry], font: Metrics) -> Bool {
   line.bounds.top <= line.baseline - room_above(font, 0)
     and line.baseline + room_below(font, 0) <= line.bounds.bottom
-    and any group in 0..=items.count(is_tied) {
-      touches_top(line, items, font, group) and touches_bottom(line, items, font, group)
+    and any group in 0..=entries.count(is_tied) {
+      touches_top(line, entries, font, group) and touches_bottom(line, entries, font, group)
     }
 }
 
 // Whether the untied runs and the font are at the line's top if a `:top` run fills the line, and at
 // its bottom if none does. Where they fill it themselves, they're at both.
-spec fn stays_by_tallest(line: PlacedLine, items: [Entry], font: Metrics) -> Bool {
-  is_filled_from_top = any at, item in items {
-    item.align is :top and touches_bottom(line, items, font, group_of(items, at))
+spec fn stays_by_tallest(line: PlacedLine, entries: [Entry], font: Metrics) -> Bool {
+  is_filled_from_top = any at, entry in entries {
+    entry.align is :top and touches_bottom(line, entries, font, group_of(entries, at))
   }
 
   if is_filled_from_top {
-    touches_top(line, items, font, 0)
+    touches_top(line, entries, font, 0)
   } else {
-    touches_bottom(line, items, font, 0)
+    touches_bottom(line, entries, font, 0)
   }
 }
 
 // Whether every run's room lies within the font's.
-spec fn fits_the_font(line: PlacedLine, items: [Entry], font: Metrics) -> Bool {
+spec fn fits_the_font(line: PlacedLine, entries: [Entry], font: Metrics) -> Bool {
   top = line.baseline - room_above(font, 0)
-  are_rooms_between(line.runs, items, top, line.baseline + room_below(font, 0))
+  are_rooms_between(line.runs, entries, top, line.baseline + room_below(font, 0))
 }
