@@ -2,7 +2,7 @@
 
 import baselines { Piece }
 import system { FakeStdout }
-import ../tests/helpers { pad }
+import ../tests/helpers { font, pad }
 import ../tests/readme { expect_shown }
 
 test "the example's page is on the grid, and carries on the link" with Console = FakeStdout.new() {
@@ -14,8 +14,6 @@ test "the example's page is on the grid, and carries on the link" with Console =
   ]
   expect_shown("pages.stet", Console.out)
 }
-
-const font = Metrics { ascent: 15, descent: 4 }
 
 // The y of each line's top, baseline and bottom on a page, and the page's pieces.
 data Page { lines: List<(Int, Int, Int)>, pieces: List<Piece> }

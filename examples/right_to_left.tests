@@ -1,7 +1,7 @@
 // Checks what's on the page when right-to-left text is passed and drawn as README.md says.
 
 import system { FakeStdout }
-import ../tests/helpers { x_span }
+import ../tests/helpers { font, x_span }
 import ../tests/readme { expect_shown }
 
 test "the example pads its link's ends, and selects what's between its carets"
@@ -15,8 +15,6 @@ test "the example pads its link's ends, and selects what's between its carets"
   ]
   expect_shown("right_to_left.stet", Console.out)
 }
-
-const font = Metrics { ascent: 15, descent: 4 }
 
 // What's on the page: each run's bounds and content, and the selection.
 data Picture { bounds: List<Rect>, contents: List<Rect>, selection: List<Rect> }

@@ -1,6 +1,7 @@
 // Runs the code in README.md that isn't a whole program.
 
 import baselines { Grid, Line, Metrics, Options, Padding, Run, lay_out }
+import ../tests/helpers { font }
 
 test "the snippet of a line height and padding gives a span that fits in the leading" {
   body = Metrics { ascent: 15, descent: 4, line_height: 24 }
@@ -14,7 +15,6 @@ test "the snippet of a line height and padding gives a span that fits in the lea
 test "the snippet of a tolerance gives the baselines that README.md says" {
   options = Options { gap: 5, grid: Grid { step: 24, tolerance: 3 } }
 
-  font = Metrics { ascent: 15, descent: 4 }
   plain = Line { runs: [Run.leaf(1, font, 100)] }
   padded = Line { runs: [Run.leaf(2, font, 100, padding: Padding { top: 3, bottom: 3 })] }
   lines = [plain, padded, plain]

@@ -1,9 +1,7 @@
 // Each call is one whole paragraph, and knows nothing of the one before.
 
-import baselines { Grid, Metrics, Options, Piece, Run, lay_out }
-import ./helpers { lines_of, pad }
-
-const font = Metrics { ascent: 15, descent: 4 }
+import baselines { Grid, Options, Piece, Run, lay_out }
+import ./helpers { font, lines_of, pad }
 
 // Returns a piece's width, whether it's a start and an end, its offset and its whole width.
 fn link_of(piece: Piece) -> (Int, Bool, Bool, Int, Int) {

@@ -1,5 +1,5 @@
 import baselines { Align, Run }
-import ./helpers { body, levels, one_line, text }
+import ./helpers { levels, one_line, small_font, text }
 
 // Returns the top and bottom of each run.
 fn spans(take runs: List<Run>) -> List<(Int, Int)> {
@@ -35,12 +35,12 @@ test "the text stays at the top between equal tied runs, in either order" {
 
 test "a tied box takes its contents with it, and they count toward its height" {
   inside: List<Run> = [text(6, 2, :raise(20)), text(6, 9)]
-  expect spans([text(40, 10), Run.box(1, body, inside, :top)])
+  expect spans([text(40, 10), Run.box(1, small_font, inside, :top)])
     == [(0, 50), (14, 29), (0, 8), (20, 35)]
-  expect levels(one_line([Run.box(1, body, inside, :bottom)])) == (0, 32, 35)
+  expect levels(one_line([Run.box(1, small_font, inside, :bottom)])) == (0, 32, 35)
 }
 
 test "a nested run is tied to the line, and not to its box" {
-  box = Run.box(1, body, [text(4, 1, :bottom)], each(Align.top, Align.raise(28)))
+  box = Run.box(1, small_font, [text(4, 1, :bottom)], each(Align.top, Align.raise(28)))
   expect spans([text(40, 10), box]) == [(0, 50), (0, 15), (45, 50)]
 }

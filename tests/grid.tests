@@ -1,15 +1,17 @@
 import baselines { Grid, Line, Options, Run, lay_out }
-import ./helpers { body, levels, text }
+import ./helpers { levels, small_font, text }
 
 const plain = Line { runs: [] }
 
 fn baselines_of(lines: [Line], options: Options) -> List<Int> {
-  lay_out(lines, body, options).lines.map(line => line.baseline)
+  lay_out(lines, small_font, options).lines.map(line => line.baseline)
 }
 
 test "a tall line skips grid lines, and keeps its height" {
-  layout =
-    lay_out([plain, Line { runs: [text(25, 3)] }, plain], body, Options { grid: Grid { step: 20 } })
+  layout = lay_out([plain, Line { runs: [text(25, 3)] }, plain], small_font, Options {
+    grid: Grid { step: 20 },
+  })
+
   expect layout.lines.map(levels) == [(8, 20, 23), (35, 60, 63), (68, 80, 83)]
 }
 
@@ -26,7 +28,7 @@ test "the grid goes on above its origin, and above zero" {
 
 test "only the line's own baseline snaps, and tied runs move with their line" {
   runs: List<Run> = [text(30, 0, :bottom), text(4, 1, :top), text(4, 1, :raise(3))]
-  line = lay_out([Line { runs }], body, Options { grid: Grid { step: 20 } }).lines[0]
+  line = lay_out([Line { runs }], small_font, Options { grid: Grid { step: 20 } }).lines[0]
   expect levels(line) == (13, 40, 43)
   expect line.runs.map(run => run.baseline) == [43, 17, 37]
 }

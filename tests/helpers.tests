@@ -1,16 +1,19 @@
 import baselines { Align, Line, Metrics, Padding, PlacedLine, Rect, Run, lay_out }
 
-// The paragraph's font in most tests. It's 15 tall.
-pub const body = Metrics { ascent: 12, descent: 3 }
+pub const font = Metrics { ascent: 15, descent: 4 }
 
-// The font in the tests of line height and padding. Its room is 17 above and 7 below.
-pub const spaced = Metrics { ascent: 15, descent: 4, line_height: 24 }
+// Its room is 17 above the baseline and 7 below.
+pub const spaced_font = Metrics { ..font, line_height: 24 }
+
+pub const small_font = Metrics { ascent: 12, descent: 3 }
 
 pub fn text(ascent: Int, descent: Int, align: Align = :baseline) -> Run {
   Run.leaf(0, Metrics { ascent, descent }, 10, align)
 }
 
-pub fn one_line(take runs: List<Run>) -> PlacedLine { lay_out([Line { runs }], body).lines[0] }
+pub fn one_line(take runs: List<Run>) -> PlacedLine {
+  lay_out([Line { runs }], small_font).lines[0]
+}
 
 pub fn rect(left: Int, top: Int, right: Int, bottom: Int) -> Rect {
   Rect { left, top, right, bottom }

@@ -1,9 +1,7 @@
 // Runs that are inside a box with their own id.
 
-import baselines { Align, Line, Metrics, Piece, Run, lay_out }
-import ./helpers { lines_of, pad, x_span }
-
-const font = Metrics { ascent: 12, descent: 4 }
+import baselines { Align, Line, Piece, Run, lay_out }
+import ./helpers { font, lines_of, pad, x_span }
 
 fn leaf(id: Int, width: Int) -> Run { Run.leaf(id, font, width) }
 
@@ -88,21 +86,17 @@ test "65,536 nested boxes with one id count the widest leaves once" {
 }
 
 test "two ids that take turns as the outer box each have their own parts and inner runs" {
-  metrics = Metrics { ascent: 15, descent: 4 }
   inner = pad(8, 0, 8, 0)
-  words: List<Run> = [
-    Run.leaf(5, metrics, 20, padding: inner),
-    Run.leaf(9, metrics, 10, padding: inner),
-  ]
-  first = Run.box(9, metrics, [Run.leaf(9, metrics, 30, padding: inner)], padding: pad(4, 0, 6, 0))
-  second = Run.box(9, metrics, words, padding: pad(3, 0, 7, 0))
+  words: List<Run> = [Run.leaf(5, font, 20, padding: inner), Run.leaf(9, font, 10, padding: inner)]
+  first = Run.box(9, font, [Run.leaf(9, font, 30, padding: inner)], padding: pad(4, 0, 6, 0))
+  second = Run.box(9, font, words, padding: pad(3, 0, 7, 0))
   lines = lines_of([
-    [Run.leaf(1, metrics, 50), first],
+    [Run.leaf(1, font, 50), first],
     [],
-    [Run.box(5, metrics, [second], padding: pad(1, 0, 2, 0))],
+    [Run.box(5, font, [second], padding: pad(1, 0, 2, 0))],
   ])
 
-  pieces = lay_out(lines, metrics).pieces()[1..]
+  pieces = lay_out(lines, font).pieces()[1..]
   expect pieces.map(piece => (piece.line, sides_of(piece), link_of(piece))) == [
     (0, (50, 84), (9, :start, 0, 71)),
     (0, (54, 84), (9, :neither, 4, 71)),
@@ -115,13 +109,12 @@ test "two ids that take turns as the outer box each have their own parts and inn
 }
 
 test "an empty box can be a run's end, and is as wide as its right padding" {
-  metrics = Metrics { ascent: 15, descent: 4 }
   padding = pad(4, 0, 6, 0)
   lines = lines_of([
-    [Run.leaf(9, metrics, 30, padding: padding)],
-    [Run.box(9, metrics, [], padding: padding), Run.leaf(1, metrics, 50)],
+    [Run.leaf(9, font, 30, padding: padding)],
+    [Run.box(9, font, [], padding: padding), Run.leaf(1, font, 50)],
   ])
-  layout = lay_out(lines, metrics)
+  layout = lay_out(lines, font)
   expect layout.pieces().map(sides_of) == [(0, 34), (0, 6), (6, 56)]
   expect layout.pieces().map(link_of) == [(9, :start, 0, 40), (9, :end, 34, 40), (1, :both, 0, 50)]
   expect x_span(layout.lines[1].runs[0].content) == (0, 0)

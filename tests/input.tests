@@ -1,8 +1,8 @@
 // The claims start from finished values, and generated inputs only have what their types accept.
 // So these tests check that each number a caller may give gets into a run unchanged.
 
-import baselines { Align, Grid, Line, Metrics, Options, Padding, Piece, PlacedRun, Run, lay_out }
-import ./helpers { body, one_line, rect }
+import baselines { Grid, Line, Metrics, Options, Padding, Piece, PlacedRun, Run, lay_out }
+import ./helpers { one_line, rect, small_font }
 
 test "a field or argument that's left out has its default" {
   expect Metrics { ascent: 1 }
@@ -12,8 +12,8 @@ test "a field or argument that's left out has its default" {
   expect Grid { step: 1 } == Grid { step: 1, origin: 0, tolerance: 0 }
   expect Line { runs: [] } == Line { runs: [], left: 0 }
 
-  by_hand = Run { id: 1, metrics: body, content: :leaf(5) }
-  for run in [by_hand, Run.leaf(1, body, 5), Run.box(1, body, [])] {
+  by_hand = Run { id: 1, metrics: small_font, content: :leaf(5) }
+  for run in [by_hand, Run.leaf(1, small_font, 5), Run.box(1, small_font, [])] {
     expect run.align is :baseline and run.padding == Padding {}
   }
 }
@@ -21,7 +21,7 @@ test "a field or argument that's left out has its default" {
 test "a placed run can still be built without its content, and a piece without is_inner" {
   bounds = rect(0, 0, 5, 15)
   expect PlacedRun { id: 1, parent: none, bounds, baseline: 12 }.content == rect(0, 0, 0, 0)
-  expect lay_out([Line { runs: [Run.leaf(1, body, 5)] }], body).pieces() == [
+  expect lay_out([Line { runs: [Run.leaf(1, small_font, 5)] }], small_font).pieces() == [
     Piece {
       id: 1,
       line: 0,

@@ -4,7 +4,7 @@
 import baselines { Coordinate, Grid, Length, Line, Metrics, Options, Run, Shift, Step, lay_out }
 import sim
 import tasks
-import ./helpers { body, levels, one_line, rect, text }
+import ./helpers { font, levels, one_line, rect, small_font, text }
 
 const largest = 1 << 32
 const farthest = 1 << 60
@@ -27,7 +27,7 @@ test "a run can be raised or lowered by the largest shift" {
 
 test "nested shifts can add up to more than the largest one" {
   shift = each(largest, -largest)
-  line = one_line([Run.box(1, body, [text(8, 2, :raise(shift))], :raise(shift))])
+  line = one_line([Run.box(1, small_font, [text(8, 2, :raise(shift))], :raise(shift))])
   expect line.runs.map(run => line.baseline - run.baseline) == [shift, 2 * shift]
 }
 
@@ -46,8 +46,8 @@ test "every size can be the largest at once, at either end of the coordinates" {
 }
 
 test "a run may have 1,001 parts of the largest width on one line" {
-  runs = List.filled(1_001, Run.leaf(1, Metrics { ascent: 12, descent: 4 }, largest))
-  last = lay_out([Line { runs }], runs[0].metrics).pieces()[1_000]
+  runs = List.filled(1_001, Run.leaf(1, font, largest))
+  last = lay_out([Line { runs }], font).pieces()[1_000]
   expect last.is_last and not last.is_first
   expect last.offset == 1_000 * largest and last.whole_width == 1_001 * largest
 }

@@ -1,5 +1,5 @@
 import baselines { Align, Grid, Line, Metrics, Options, Run, lay_out }
-import ./helpers { levels, lines_of, one_line, spaced, text, y_span }
+import ./helpers { levels, lines_of, one_line, spaced_font, text, y_span }
 
 fn leaf(ascent: Int, descent: Int, line_height: Int, align: Align = :baseline) -> Run {
   Run.leaf(0, Metrics { ascent, descent, line_height }, 10, align)
@@ -11,7 +11,7 @@ fn lines_with_scripts() -> List<Line> {
 }
 
 test "a superscript or a subscript that fits in the font's leading moves no line" {
-  lines = lay_out(lines_with_scripts(), spaced).lines
+  lines = lay_out(lines_with_scripts(), spaced_font).lines
   expect lines.map(levels) == [(0, 17, 24), (24, 41, 48), (48, 65, 72)]
   expect y_span(lines[0].runs[0].bounds) == (2, 21)
   expect y_span(lines[1].runs[1].bounds) == (24, 38)
@@ -19,18 +19,19 @@ test "a superscript or a subscript that fits in the font's leading moves no line
 }
 
 test "on a grid of the line height, those lines skip no grid line" {
-  lines = lay_out(lines_with_scripts(), spaced, Options { grid: Grid { step: 24 } }).lines
+  lines = lay_out(lines_with_scripts(), spaced_font, Options { grid: Grid { step: 24 } }).lines
   expect lines.map(levels) == [(7, 24, 31), (31, 48, 55), (55, 72, 79)]
 }
 
 test "an odd leading has its larger half below, and a small line height takes nothing away" {
-  layout = lay_out(lines_of([[leaf(30, 8, 45)], [leaf(30, 8, 20)], []]), spaced, Options { gap: 2 })
+  layout =
+    lay_out(lines_of([[leaf(30, 8, 45)], [leaf(30, 8, 20)], []]), spaced_font, Options { gap: 2 })
   expect layout.lines.map(levels) == [(0, 33, 45), (47, 77, 85), (87, 104, 111)]
   expect [46, 47, 86, 87].map(y => layout.line_at(y)) == [0, 1, 1, 2]
 }
 
 test "a tied run's room is what touches the edge, and what enlarges the line" {
-  lines = lay_out(lines_of([[text(22, 0, :top)], [leaf(22, 0, 30, :top)]]), spaced).lines
+  lines = lay_out(lines_of([[text(22, 0, :top)], [leaf(22, 0, 30, :top)]]), spaced_font).lines
   expect lines.map(levels) == [(0, 17, 24), (24, 41, 54)]
   expect lines.map(line => y_span(line.runs[0].bounds)) == [(0, 22), (28, 50)]
 }

@@ -1,5 +1,5 @@
 import baselines { Line, Metrics, Options, Run, lay_out }
-import ./helpers { body, levels, one_line, rect, text }
+import ./helpers { levels, one_line, rect, small_font, text }
 
 test "a line reaches as high as its highest run, and as low as its lowest" {
   line = one_line([text(20, 1), text(5, 8)])
@@ -14,19 +14,19 @@ test "a line has room for the paragraph's font, even if it's empty" {
 }
 
 test "runs start at their line's left, and keep their ids" {
-  runs: List<Run> = [Run.leaf(7, body, 30), Run.leaf(-2, body, 5)]
-  line = lay_out([Line { runs, left: -4 }], body).lines[0]
+  runs: List<Run> = [Run.leaf(7, small_font, 30), Run.leaf(-2, small_font, 5)]
+  line = lay_out([Line { runs, left: -4 }], small_font).lines[0]
   expect line.runs.map(run => (run.id, run.bounds.left)) == [(7, -4), (-2, 26)]
   expect (line.bounds.width(), line.bounds.height()) == (35, 15)
 }
 
 test "lines are stacked from the top, with a gap only between them" {
   lines = [Line { runs: [text(20, 5)] }, Line { runs: [] }, Line { runs: [text(1, 9)] }]
-  layout = lay_out(lines, body, Options { top: 100, gap: 2 })
+  layout = lay_out(lines, small_font, Options { top: 100, gap: 2 })
   expect layout.lines.map(levels) == [(100, 120, 125), (127, 139, 142), (144, 156, 165)]
 }
 
 test "a paragraph may have no lines, and a line may have no height" {
-  expect lay_out([], body).lines.is_empty()
+  expect lay_out([], small_font).lines.is_empty()
   expect levels(lay_out([Line { runs: [] }], Metrics { ascent: 0 }).lines[0]) == (0, 0, 0)
 }

@@ -2,7 +2,7 @@
 // model is written from the rules, and works on the nested input.
 
 import baselines { Align, Layout, Line, Padding, Piece, Run, lay_out }
-import ./helpers { body }
+import ./helpers { small_font }
 
 type Id = Int where 0 <= it <= 2
 type Width = Int where 0 <= it <= 3
@@ -15,9 +15,9 @@ fn read_runs(tokens: [Token], padding: Padding, edit at: Int) -> List<Run> {
   while tokens.get(at) is some(token) and token is not :new_line(_) {
     at += 1
     match token {
-      :leaf(id, width) => runs.push(Run.leaf(id, body, width, padding: padding))
+      :leaf(id, width) => runs.push(Run.leaf(id, small_font, width, padding: padding))
       :open(id, align) =>
-        runs.push(Run.box(id, body, read_runs(tokens, padding, edit at), align, padding))
+        runs.push(Run.box(id, small_font, read_runs(tokens, padding, edit at), align, padding))
       else => break
     }
   }
@@ -93,20 +93,20 @@ fn expect_padded_once(layout: Layout, padding: Padding) {
 }
 
 test "a run is padded just where its pieces start and end" (tokens: List<Token>, padding: Padding) {
-  expect_padded_once(lay_out(read_lines(tokens, padding), body), padding)
+  expect_padded_once(lay_out(read_lines(tokens, padding), small_font), padding)
 }
 
 test "a whole width is just what its id's pieces cover" (tokens: List<Token>) {
-  expect_no_harm(lay_out(read_lines(tokens), body).pieces())
+  expect_no_harm(lay_out(read_lines(tokens), small_font).pieces())
 }
 
 test "pieces are linked as in the model" (tokens: List<Token>) {
   lines = read_lines(tokens)
-  expect_model(lines, lay_out(lines, body).pieces())
+  expect_model(lines, lay_out(lines, small_font).pieces())
 }
 
 test "they are at any size, with any ids" (lines: List<Line>) {
-  expect_model(lines, lay_out(lines, body).pieces())
+  expect_model(lines, lay_out(lines, small_font).pieces())
 }
 
 const alphabet: List<Token> = [
@@ -124,7 +124,7 @@ test "every paragraph of six tokens is linked as in the model, and does no harm"
   for number in 0..alphabet.size.pow(6) {
     tokens = List.filled_by(6, at => alphabet[number / alphabet.size.pow(at) % alphabet.size])
     lines = read_lines(tokens, padding)
-    layout = lay_out(lines, body)
+    layout = lay_out(lines, small_font)
     pieces = layout.pieces()
     expect_model(lines, pieces)
     expect_no_harm(pieces)

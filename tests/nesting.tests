@@ -1,12 +1,12 @@
-import baselines { Line, Metrics, Padding, Run, lay_out }
-import ./helpers { body, levels, one_line, rect, text, y_span }
+import baselines { Line, Padding, Run, lay_out }
+import ./helpers { font, levels, one_line, rect, small_font, text, y_span }
 
 test "a box comes before its contents, and is as wide as they are" {
-  inner = Run.box(3, body, [Run.leaf(4, body, 5), Run.leaf(5, body, 7)])
+  inner = Run.box(3, small_font, [Run.leaf(4, small_font, 5), Run.leaf(5, small_font, 7)])
   line = one_line([
-    Run.leaf(1, body, 10),
-    Run.box(2, body, [inner, Run.leaf(6, body, 1)]),
-    Run.leaf(7, body, 2),
+    Run.leaf(1, small_font, 10),
+    Run.box(2, small_font, [inner, Run.leaf(6, small_font, 1)]),
+    Run.leaf(7, small_font, 2),
   ])
   expect line.runs.map(run => run.id) == [1, 2, 3, 4, 5, 6, 7]
   expect line.runs.map(run => run.parent) == [none, none, 1, 2, 2, 1, none]
@@ -16,7 +16,7 @@ test "a box comes before its contents, and is as wide as they are" {
 }
 
 test "a tall run enlarges its line, but not the box that it's in" {
-  line = one_line([Run.box(1, body, [text(30, 9)])])
+  line = one_line([Run.box(1, small_font, [text(30, 9)])])
   expect levels(line) == (0, 30, 39)
   expect line.runs[0].bounds == rect(0, 18, 10, 33)
 }
@@ -28,7 +28,6 @@ test "an empty box has no width, but still needs its height" {
 }
 
 test "a box's padding is the way to cover a taller run inside it" {
-  font = Metrics { ascent: 15, descent: 4 }
   (padding, top) = each((Padding {}, 25), (Padding { top: 25 }, 0))
   layout = lay_out([Line { runs: [Run.box(1, font, [text(40, 0)], padding: padding)] }], font)
   expect y_span(layout.lines[0].bounds) == (0, 44)

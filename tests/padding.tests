@@ -1,7 +1,7 @@
 import baselines { Caret, Line, Metrics, Padding, PlacedLine, Run, lay_out }
-import ./helpers { levels, lines_of, pad, rect, spaced, text, x_span, y_span }
+import ./helpers { font, levels, lines_of, pad, rect, spaced_font, text, x_span, y_span }
 
-fn line_with(take run: Run) -> PlacedLine { lay_out([Line { runs: [run] }], spaced).lines[0] }
+fn line_with(take run: Run) -> PlacedLine { lay_out([Line { runs: [run] }], spaced_font).lines[0] }
 
 test "a tied run's padding is part of its room" {
   lines = lay_out(
@@ -10,7 +10,7 @@ test "a tied run's padding is part of its room" {
       [Run.leaf(1, Metrics { ascent: 22, line_height: 30 }, 10, :top)],
       [Run.leaf(2, Metrics { ascent: 22 }, 10, :bottom, Padding { top: 2, bottom: 2 })],
     ]),
-    spaced,
+    spaced_font,
   ).lines
   expect lines.map(levels) == [(0, 17, 24), (24, 41, 54), (54, 73, 80)]
   expect lines.map(line => y_span(line.runs[0].bounds)) == [(0, 22), (28, 50), (54, 80)]
@@ -18,7 +18,7 @@ test "a tied run's padding is part of its room" {
 }
 
 test "a room has the larger of leading and padding on each side, and neither moves a superscript" {
-  metrics = Metrics { ..spaced, line_height: 40 }
+  metrics = Metrics { ..spaced_font, line_height: 40 }
   padding = Padding { top: 12, bottom: 5 }
   line = line_with(Run.box(1, metrics, [text(11, 3, :superscript)], padding: padding))
   expect levels(line) == (0, 27, 42)
@@ -34,10 +34,12 @@ test "a padded run is aligned by its content, and its line grows to hold the pad
 }
 
 fn leaf(id: Int, width: Int, padding: Padding = Padding {}) -> Run {
-  Run.leaf(id, spaced, width, padding: padding)
+  Run.leaf(id, spaced_font, width, padding: padding)
 }
 
-fn code_span(take runs: List<Run>) -> Run { Run.box(9, spaced, runs, padding: pad(4, 2, 6, 2)) }
+fn code_span(take runs: List<Run>) -> Run {
+  Run.box(9, spaced_font, runs, padding: pad(4, 2, 6, 2))
+}
 
 test "a broken run is padded at its start and its end, and not at the breaks" {
   lines = lines_of([
@@ -45,7 +47,7 @@ test "a broken run is padded at its start and its end, and not at the breaks" {
     [code_span([leaf(3, 70)])],
     [code_span([leaf(4, 20)]), leaf(5, 10)],
   ])
-  layout = lay_out(lines, spaced)
+  layout = lay_out(lines, spaced_font)
   expect layout.lines.map(line => line.baseline) == [17, 41, 65]
 
   boxes = layout.pieces().filter(piece => piece.id == 9)
@@ -60,8 +62,8 @@ test "a broken run is padded at its start and its end, and not at the breaks" {
 }
 
 test "an inner run has no padding at its sides, and an empty box has both" {
-  empty = Run.box(5, spaced, [], padding: pad(1, 0, 2, 0))
-  layout = lay_out(lines_of([[code_span([leaf(9, 30, pad(4, 2, 6, 2)), empty])]]), spaced)
+  empty = Run.box(5, spaced_font, [], padding: pad(1, 0, 2, 0))
+  layout = lay_out(lines_of([[code_span([leaf(9, 30, pad(4, 2, 6, 2)), empty])]]), spaced_font)
   runs = layout.lines[0].runs
   expect runs.map(run => x_span(run.bounds)) == [(0, 43), (4, 34), (34, 37)]
   expect runs.map(run => x_span(run.content)) == [(4, 37), (4, 34), (35, 35)]
@@ -74,20 +76,24 @@ test "an inner run has no padding at its sides, and an empty box has both" {
 
 test "a start or an end that has no padding doesn't pass its turn to another part" {
   lines = lines_of([[leaf(1, 10)], [leaf(1, 10, pad(4, 0, 6, 0))], [], [leaf(1, 0)]])
-  expect lay_out(lines, spaced).lines.map(line => line.bounds.right) == [10, 10, 0, 0]
+  expect lay_out(lines, spaced_font).lines.map(line => line.bounds.right) == [10, 10, 0, 0]
 }
 
 test "a paragraph's only padding may be on one side, deep in its last line" {
   deep = leaf(1, 10, each(Padding { left: 3 }, Padding { right: 3 }))
-  nest = Run.box(2, spaced, [leaf(3, 0), Run.box(4, spaced, [deep]), Run.box(5, spaced, [])])
-  expect lay_out(lines_of([[leaf(6, 10)], [nest]]), spaced).lines[1].bounds.right == 13
+  nest = Run.box(2, spaced_font, [
+    leaf(3, 0),
+    Run.box(4, spaced_font, [deep]),
+    Run.box(5, spaced_font, []),
+  ])
+  expect lay_out(lines_of([[leaf(6, 10)], [nest]]), spaced_font).lines[1].bounds.right == 13
 }
 
 test "a line height and all four paddings can be the largest size" {
   n = 1 << 32
   metrics = Metrics { ascent: n, descent: n, line_height: n }
   part = Run.leaf(1, metrics, n, padding: pad(n, n, n, n))
-  layout = lay_out(List.filled(3, Line { runs: [part] }), spaced)
+  layout = lay_out(List.filled(3, Line { runs: [part] }), spaced_font)
   expect layout.lines.map(levels)
     == [(0, 2 * n, 4 * n), (4 * n, 6 * n, 8 * n), (8 * n, 10 * n, 12 * n)]
   expect layout.pieces().map(piece => (piece.bounds.width(), piece.offset, piece.whole_width))
@@ -95,7 +101,6 @@ test "a line height and all four paddings can be the largest size" {
 }
 
 test "runs with one id are one run, however far apart, so separate ones need different ids" {
-  font = Metrics { ascent: 15, descent: 4 }
   padding = pad(4, 0, 4, 0)
   spans = [7, 8].map(id => {
     line = Line {

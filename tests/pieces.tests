@@ -1,19 +1,19 @@
 import baselines { Line, Piece, PlacedRun, Run, lay_out }
-import ./helpers { body, rect, text }
+import ./helpers { rect, small_font, text }
 
 const link = 1
 
-fn link_around(take run: Run) -> Run { Run.box(link, body, [run]) }
+fn link_around(take run: Run) -> Run { Run.box(link, small_font, [run]) }
 
 fn link_pieces(lines: [Line]) -> List<Piece> {
-  lay_out(lines, body).pieces().filter(piece => piece.id == link)
+  lay_out(lines, small_font).pieces().filter(piece => piece.id == link)
 }
 
 test "a run that crosses three lines has one start, one end, and a running offset" {
   pieces = link_pieces([
-    Line { runs: [Run.leaf(2, body, 40), link_around(Run.leaf(3, body, 20))] },
+    Line { runs: [Run.leaf(2, small_font, 40), link_around(Run.leaf(3, small_font, 20))] },
     Line { runs: [link_around(text(30, 3))] },
-    Line { runs: [link_around(Run.leaf(4, body, 5)), Run.leaf(5, body, 9)] },
+    Line { runs: [link_around(Run.leaf(4, small_font, 5)), Run.leaf(5, small_font, 9)] },
   ])
 
   expect pieces.map(piece => piece.bounds)
@@ -32,7 +32,7 @@ test "a run that isn't broken is one piece with both ends" {
 test "a run carries on past an empty part, an empty line or another run" {
   part = link_around(text(1, 1))
   pieces = link_pieces([
-    Line { runs: [Run.box(link, body, [])] },
+    Line { runs: [Run.box(link, small_font, [])] },
     Line { runs: [] },
     Line { runs: [part, text(1, 1), part] },
   ])
@@ -51,7 +51,7 @@ fn is_inner(run: PlacedRun, runs: [PlacedRun]) -> Bool {
 }
 
 test "each piece agrees with a search of the others" (lines: List<Line>) {
-  layout = lay_out(lines, body)
+  layout = lay_out(lines, small_font)
   pieces = layout.pieces()
   runs = layout.lines.flat_map(line => line.runs)
   expect pieces.map(piece => (piece.id, piece.bounds, piece.baseline))

@@ -1,16 +1,16 @@
 import baselines { Caret, Layout, Line, Metrics, NoSuchLine, Options, Run, lay_out }
-import ./helpers { body, lines_of, rect, text, y_span }
+import ./helpers { lines_of, rect, small_font, text, y_span }
 
 // The lines span 0 to 15, 19 to 52, 56 to 71 and 75 to 90. The third is empty.
 fn paragraph() -> Layout {
   lines = [
-    Line { runs: [Run.leaf(1, body, 80)], left: 20 },
-    Line { runs: [Run.leaf(2, body, 50), text(30, 0)] },
+    Line { runs: [Run.leaf(1, small_font, 80)], left: 20 },
+    Line { runs: [Run.leaf(2, small_font, 50), text(30, 0)] },
     Line { runs: [] },
-    Line { runs: [Run.leaf(3, body, 40)] },
+    Line { runs: [Run.leaf(3, small_font, 40)] },
   ]
 
-  lay_out(lines, body, Options { gap: 4 })
+  lay_out(lines, small_font, Options { gap: 4 })
 }
 
 fn caret(line: Int, x: Int) -> Caret { Caret { line, x } }
@@ -43,7 +43,7 @@ test "equal carets give a cursor" {
 
 test "a caret in a line that doesn't exist is refused" {
   expect paragraph().selection(caret(4, 0), caret(0, 0)) fails NoSuchLine { line: 4 }
-  expect lay_out([], body).selection(caret(0, 0), caret(0, 0)) fails NoSuchLine { line: 0 }
+  expect lay_out([], small_font).selection(caret(0, 0), caret(0, 0)) fails NoSuchLine { line: 0 }
   expect "{NoSuchLine { line: 4 }}" == "the layout has no line at index 4"
 }
 
@@ -68,7 +68,7 @@ test "every y belongs to a line, unless there are none" {
   layout = paragraph()
   expect [-99, 0, 15, 18, 19, 55, 56, 75, 999].map(y => layout.line_at(y))
     == [0, 0, 0, 0, 1, 1, 2, 3, 3]
-  expect lay_out([], body).line_at(0) is none
+  expect lay_out([], small_font).line_at(0) is none
 }
 
 test "a line with no height gets no pointer, and an empty rectangle in a selection" {

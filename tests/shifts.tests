@@ -1,5 +1,5 @@
 import baselines { Metrics, Run, lay_out }
-import ./helpers { body, levels, lines_of, one_line, pad, text, y_span }
+import ./helpers { font, levels, lines_of, one_line, pad, small_font, text, y_span }
 
 const large = Metrics { ascent: 48, descent: 12, x_height: 30 }
 
@@ -27,13 +27,13 @@ test "shifts add up through nested boxes" {
 }
 
 test "shifts that cancel out come back to exactly the same baseline" {
-  expect rises([Run.box(1, body, [text(6, 2, :raise(-7))], :raise(7))]) == [7, 0]
+  expect rises([Run.box(1, small_font, [text(6, 2, :raise(-7))], :raise(7))]) == [7, 0]
 }
 
 test "a middle run is centered on its parent's lowercase letters" {
   expect rises([Run.box(1, large, [text(10, 0, :middle), text(0, 10, :middle)])]) == [0, 10, 20]
 
-  // The body font has no x-height, so half of its ascent is used.
+  // The small font has no x-height, so half of its ascent is used.
   expect rises([text(10, 0, :middle)]) == [-2]
 }
 
@@ -50,7 +50,6 @@ test "text_top and text_bottom follow the parent, and not the line" {
 }
 
 test "an x-height of 0 centers a middle run on the baseline, and isn't taken for a missing one" {
-  font = Metrics { ascent: 15, descent: 4 }
   lines = lines_of([[text(10, 0, :middle)]])
   with_zero = lay_out(lines, Metrics { ..font, x_height: 0 }).lines[0]
   expect levels(with_zero) == (0, 15, 20) and y_span(with_zero.runs[0].bounds) == (10, 20)
@@ -60,7 +59,6 @@ test "an x-height of 0 centers a middle run on the baseline, and isn't taken for
 }
 
 test "text_top and text_bottom go by their box's content, and not by its leading or padding" {
-  font = Metrics { ascent: 15, descent: 4 }
   inside: List<Run> = [
     Run.leaf(2, Metrics { ascent: 8, descent: 2 }, 10, :text_top),
     Run.leaf(3, Metrics { ascent: 8, descent: 2 }, 10, :text_bottom),

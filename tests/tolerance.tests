@@ -1,7 +1,6 @@
 import baselines { Caret, Grid, Layout, Line, Metrics, Options, Run, lay_out }
-import ./helpers { levels, lines_of, pad, rect, spaced, y_span }
+import ./helpers { font, levels, lines_of, pad, rect, spaced_font, y_span }
 
-const font = Metrics { ascent: 15, descent: 4 }
 const plain = Run.leaf(1, font, 100)
 const code_span = Run.leaf(2, font, 100, padding: pad(0, 3, 0, 3))
 
@@ -69,14 +68,14 @@ test "a line may move up until it touches the one before, but moves down rather 
 
 test "with a line height in place of the gap, there's no room to move up into" {
   options = Options { grid: Grid { step: 24, tolerance: 3 } }
-  expect lay_out(lines_of([[plain], [code_span], [plain]]), spaced, options).lines.map(levels)
+  expect lay_out(lines_of([[plain], [code_span], [plain]]), spaced_font, options).lines.map(levels)
     == [(7, 24, 31), (54, 72, 79), (79, 96, 103)]
 }
 
 test "no tolerance moves a line up into empty leading" {
-  runs = [plain, code_span, plain].map(run => Run { ..run, metrics: spaced })
+  runs = [plain, code_span, plain].map(run => Run { ..run, metrics: spaced_font })
   options = Options { grid: Grid { step: 24, tolerance: each(0, 3, 1 << 32) } }
-  layout = lay_out(runs.map(run => Line { runs: [run] }), spaced, options)
+  layout = lay_out(runs.map(run => Line { runs: [run] }), spaced_font, options)
   expect layout.lines.map(line => line.baseline) == [24, 72, 96]
 }
 
