@@ -15,9 +15,9 @@ test "the snippet of a line height and padding gives a span that fits in the lea
 test "the snippet of a tolerance gives the baselines that README.md says" {
   options = Options { gap: 5, grid: Grid { step: 24, tolerance: 3 } }
 
-  plain = Line { runs: [Run.leaf(1, font, 100)] }
+  unpadded = Line { runs: [Run.leaf(1, font, 100)] }
   padded = Line { runs: [Run.leaf(2, font, 100, padding: Padding { top: 3, bottom: 3 })] }
-  lines = [plain, padded, plain]
+  lines = [unpadded, padded, unpadded]
   strict = Options { ..options, grid: Grid { step: 24 } }
   expect lay_out(lines, font, strict).lines.map(line => line.baseline) == [24, 72, 120]
   expect lay_out(lines, font, options).lines.map(line => line.baseline) == [24, 48, 72]

@@ -1,20 +1,17 @@
 // Each call is one whole paragraph, and knows nothing of the one before.
 
-import baselines { Grid, Options, Piece, Run, lay_out }
-import ./helpers { font, lines_of, pad }
-
-// Returns a piece's width, whether it's a start and an end, its offset and its whole width.
-fn link_of(piece: Piece) -> (Int, Bool, Bool, Int, Int) {
-  (piece.bounds.width(), piece.is_first, piece.is_last, piece.offset, piece.whole_width)
-}
+import baselines { Grid, Options, Run, lay_out }
+import ./helpers { font, lines_of, link_of, pad }
 
 test "a link is one run within a call, and a whole run in each of two" {
   link = Run.leaf(9, font, 30, padding: pad(4, 0, 4, 0))
   lines = lines_of([[link], [link]])
-  expect lay_out(lines, font).pieces().map(link_of)
-    == [(34, true, false, 0, 68), (34, false, true, 34, 68)]
-  expect lay_out(each(lines[..1], lines[1..]), font).pieces().map(link_of)
-    == [(38, true, true, 0, 38)]
+  together = lay_out(lines, font).pieces()
+  expect together.map(piece => piece.bounds.width()) == [34, 34]
+  expect together.map(link_of) == [(9, :start, 0, 68), (9, :end, 34, 68)]
+
+  apart = lay_out(each(lines[..1], lines[1..]), font).pieces()
+  expect apart.map(piece => (piece.bounds.width(), link_of(piece))) == [(38, (9, :both, 0, 38))]
 }
 
 test "a line that moved up doesn't when it's the first of a call" {

@@ -1,4 +1,4 @@
-import baselines { Align, Line, Metrics, Padding, PlacedLine, Rect, Run, lay_out }
+import baselines { Align, Length, Line, Metrics, Padding, Piece, PlacedLine, Rect, Run, lay_out }
 
 pub const font = Metrics { ascent: 15, descent: 4 }
 
@@ -7,12 +7,18 @@ pub const spaced_font = Metrics { ..font, line_height: 24 }
 
 pub const small_font = Metrics { ascent: 12, descent: 3 }
 
-pub fn text(ascent: Int, descent: Int, align: Align = :baseline) -> Run {
-  Run.leaf(0, Metrics { ascent, descent }, 10, align)
+// Makes a leaf that's 10 wide, for a test of heights. Where ids or widths matter, use Run.leaf.
+pub fn leaf(
+  ascent: Int,
+  descent: Int,
+  align: Align = :baseline,
+  line_height: Length? = none,
+) -> Run {
+  Run.leaf(0, Metrics { ascent, descent, line_height }, 10, align)
 }
 
-pub fn one_line(take runs: List<Run>) -> PlacedLine {
-  lay_out([Line { runs }], small_font).lines[0]
+pub fn one_line(take runs: List<Run>, line_font: Metrics = small_font) -> PlacedLine {
+  lay_out([Line { runs }], line_font).lines[0]
 }
 
 pub fn rect(left: Int, top: Int, right: Int, bottom: Int) -> Rect {
@@ -33,3 +39,17 @@ pub fn x_span(bounds: Rect) -> (Int, Int) { (bounds.left, bounds.right) }
 pub fn y_span(bounds: Rect) -> (Int, Int) { (bounds.top, bounds.bottom) }
 
 pub fn lines_of(rows: [List<Run>]) -> List<Line> { rows.map(runs => Line { runs }) }
+
+pub type Ends = both | start | end | neither
+
+table ends(is_first: Bool, is_last: Bool) -> Ends {
+  true  | true  => :both
+  true  | false => :start
+  false | true  => :end
+  false | false => :neither
+}
+
+// Returns a piece's id, ends, offset and whole width.
+pub fn link_of(piece: Piece) -> (Int, Ends, Int, Int) {
+  (piece.id, ends(piece.is_first, piece.is_last), piece.offset, piece.whole_width)
+}

@@ -1,83 +1,71 @@
 // Runs that are inside a box with their own id.
 
-import baselines { Align, Line, Piece, Run, lay_out }
-import ./helpers { font, lines_of, pad, x_span }
-
-fn leaf(id: Int, width: Int) -> Run { Run.leaf(id, font, width) }
-
-fn box(id: Int, take runs: List<Run>, align: Align = :baseline) -> Run {
-  Run.box(id, font, runs, align)
-}
+import baselines { Line, Piece, Run, lay_out }
+import ./helpers { font, lines_of, link_of, pad, x_span }
 
 fn pieces_of(take runs: List<Run>, left: Int = 0) -> List<Piece> {
   lay_out([Line { runs, left }], font).pieces()
 }
 
-type Ends = both | start | end | neither
-
-table ends(is_first: Bool, is_last: Bool) -> Ends {
-  true  | true  => :both
-  true  | false => :start
-  false | true  => :end
-  false | false => :neither
-}
-
-// Returns a piece's id, ends, offset and whole width.
-fn link_of(piece: Piece) -> (Int, Ends, Int, Int) {
-  (piece.id, ends(piece.is_first, piece.is_last), piece.offset, piece.whole_width)
-}
-
-fn sides_of(piece: Piece) -> (Int, Int) { (piece.bounds.left, piece.bounds.right) }
-
 test "a link that shares its id with its own text keeps both ends" {
-  pieces = pieces_of([box(9, [leaf(9, 30), leaf(2, 20)])])
+  pieces = pieces_of([Run.box(9, font, [Run.leaf(9, font, 30), Run.leaf(2, font, 20)])])
   expect pieces.map(link_of) == [(9, :both, 0, 50), (9, :neither, 0, 50), (2, :both, 0, 20)]
-  expect pieces.map(sides_of) == [(0, 50), (0, 30), (30, 50)]
+  expect pieces.map(piece => x_span(piece.bounds)) == [(0, 50), (0, 30), (30, 50)]
 }
 
 test "an inner run's offset carries on from that of its part, on any line" {
   lines = [
-    Line { runs: [leaf(1, 50), box(9, [leaf(9, 30)])] },
-    Line { runs: [box(9, [leaf(3, 20), leaf(9, 6)])] },
+    Line { runs: [Run.leaf(1, font, 50), Run.box(9, font, [Run.leaf(9, font, 30)])] },
+    Line { runs: [Run.box(9, font, [Run.leaf(3, font, 20), Run.leaf(9, font, 6)])] },
   ]
   expect lay_out(lines, font).pieces().filter(piece => piece.id == 9).map(link_of)
     == [(9, :start, 0, 56), (9, :neither, 0, 56), (9, :end, 30, 56), (9, :neither, 50, 56)]
 }
 
 test "a run is an inner one at any depth, whatever its alignment and the boxes between" {
-  between = box(5, [leaf(2, 4), box(9, [leaf(9, 7)], :top)])
-  pieces = pieces_of([box(9, [leaf(1, 10), between, leaf(3, 9)])], left: 100)
+  between = Run.box(5, font, [Run.leaf(2, font, 4), Run.box(9, font, [Run.leaf(9, font, 7)], :top)])
+  pieces =
+    pieces_of([Run.box(9, font, [Run.leaf(1, font, 10), between, Run.leaf(3, font, 9)])], left: 100)
   nines = pieces.filter(piece => piece.id == 9)
   expect nines.map(link_of) == [(9, :both, 0, 30), (9, :neither, 14, 30), (9, :neither, 14, 30)]
-  expect nines.map(sides_of) == [(100, 130), (114, 121), (114, 121)]
+  expect nines.map(piece => x_span(piece.bounds)) == [(100, 130), (114, 121), (114, 121)]
   expect link_of(pieces[2]) == (5, :both, 0, 11)
 }
 
 test "a run after the box is the next part" {
-  expect pieces_of([box(9, [leaf(9, 30)]), leaf(9, 5)]).map(link_of)
+  expect pieces_of([Run.box(9, font, [Run.leaf(9, font, 30)]), Run.leaf(9, font, 5)]).map(link_of)
     == [(9, :start, 0, 35), (9, :neither, 0, 35), (9, :end, 30, 35)]
 }
 
 test "a run in a box with another id is a part" {
-  expect pieces_of([box(5, [leaf(9, 10)]), box(9, [leaf(5, 20)])]).map(link_of)
-    == [(5, :start, 0, 30), (9, :start, 0, 30), (9, :end, 10, 30), (5, :end, 10, 30)]
+  expect pieces_of([
+    Run.box(5, font, [Run.leaf(9, font, 10)]),
+    Run.box(9, font, [Run.leaf(5, font, 20)]),
+  ]).map(link_of) == [(5, :start, 0, 30), (9, :start, 0, 30), (9, :end, 10, 30), (5, :end, 10, 30)]
 }
 
 test "of two runs with the same bounds, only the one in the box is an inner run" {
-  pieces = pieces_of([box(9, [leaf(1, 8), leaf(9, 0)]), leaf(9, 0)])
+  pieces = pieces_of([
+    Run.box(9, font, [Run.leaf(1, font, 8), Run.leaf(9, font, 0)]),
+    Run.leaf(9, font, 0),
+  ])
   expect pieces.map(link_of)
     == [(9, :start, 0, 8), (1, :both, 0, 8), (9, :neither, 8, 8), (9, :end, 8, 8)]
   expect pieces[2].bounds == pieces[3].bounds
 }
 
 test "a piece says whether it's an inner run or a middle part" {
-  pieces = pieces_of([leaf(9, 1), box(9, [box(5, [leaf(9, 2)])]), leaf(9, 3)])
+  pieces = pieces_of([
+    Run.leaf(9, font, 1),
+    Run.box(9, font, [Run.box(5, font, [Run.leaf(9, font, 2)])]),
+    Run.leaf(9, font, 3),
+  ])
   expect pieces.map(piece => piece.is_inner) == [false, false, false, true, false]
 }
 
 test "65,536 nested boxes with one id count the widest leaves once" {
-  var nest = box(1, List.filled(32_768, leaf(2, 1 << 32)))
-  for _ in 1..65_536 { nest = box(1, [nest]) }
+  var nest = Run.box(1, font, List.filled(32_768, Run.leaf(2, font, 1 << 32)))
+  for _ in 1..65_536 { nest = Run.box(1, font, [nest]) }
   pieces = pieces_of([nest])
   expect pieces.size == 65_536 + 32_768
   expect pieces.all(piece => piece.whole_width == 1 << 47)
@@ -97,7 +85,7 @@ test "two ids that take turns as the outer box each have their own parts and inn
   ])
 
   pieces = lay_out(lines, font).pieces()[1..]
-  expect pieces.map(piece => (piece.line, sides_of(piece), link_of(piece))) == [
+  expect pieces.map(piece => (piece.line, x_span(piece.bounds), link_of(piece))) == [
     (0, (50, 84), (9, :start, 0, 71)),
     (0, (54, 84), (9, :neither, 4, 71)),
     (2, (0, 40), (5, :both, 0, 40)),
@@ -115,7 +103,7 @@ test "an empty box can be a run's end, and is as wide as its right padding" {
     [Run.box(9, font, [], padding: padding), Run.leaf(1, font, 50)],
   ])
   layout = lay_out(lines, font)
-  expect layout.pieces().map(sides_of) == [(0, 34), (0, 6), (6, 56)]
+  expect layout.pieces().map(piece => x_span(piece.bounds)) == [(0, 34), (0, 6), (6, 56)]
   expect layout.pieces().map(link_of) == [(9, :start, 0, 40), (9, :end, 34, 40), (1, :both, 0, 50)]
   expect x_span(layout.lines[1].runs[0].content) == (0, 0)
 }

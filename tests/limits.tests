@@ -4,7 +4,7 @@
 import baselines { Coordinate, Grid, Length, Line, Metrics, Options, Run, Shift, Step, lay_out }
 import sim
 import tasks
-import ./helpers { font, levels, one_line, rect, small_font, text }
+import ./helpers { font, leaf, levels, one_line, rect, small_font }
 
 const largest = 1 << 32
 const farthest = 1 << 60
@@ -21,13 +21,13 @@ test "each kind of number is accepted to both ends of its range, and no further"
 }
 
 test "a run can be raised or lowered by the largest shift" {
-  expect levels(one_line([text(8, 2, :raise(largest))])) == (0, largest + 8, largest + 11)
-  expect levels(one_line([text(8, 2, :raise(-largest))])) == (0, 12, largest + 14)
+  expect levels(one_line([leaf(8, 2, :raise(largest))])) == (0, largest + 8, largest + 11)
+  expect levels(one_line([leaf(8, 2, :raise(-largest))])) == (0, 12, largest + 14)
 }
 
 test "nested shifts can add up to more than the largest one" {
   shift = each(largest, -largest)
-  line = one_line([Run.box(1, small_font, [text(8, 2, :raise(shift))], :raise(shift))])
+  line = one_line([Run.box(1, small_font, [leaf(8, 2, :raise(shift))], :raise(shift))])
   expect line.runs.map(run => line.baseline - run.baseline) == [shift, 2 * shift]
 }
 

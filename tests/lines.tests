@@ -1,15 +1,15 @@
 import baselines { Line, Metrics, Options, Run, lay_out }
-import ./helpers { levels, one_line, rect, small_font, text }
+import ./helpers { leaf, levels, one_line, rect, small_font }
 
 test "a line reaches as high as its highest run, and as low as its lowest" {
-  line = one_line([text(20, 1), text(5, 8)])
+  line = one_line([leaf(20, 1), leaf(5, 8)])
   expect levels(line) == (0, 20, 28)
   expect line.runs.map(run => run.baseline) == [20, 20]
   expect line.runs.map(run => run.bounds) == [rect(0, 0, 10, 21), rect(10, 15, 20, 28)]
 }
 
 test "a line has room for the paragraph's font, even if it's empty" {
-  expect levels(one_line([text(2, 1)])) == (0, 12, 15)
+  expect levels(one_line([leaf(2, 1)])) == (0, 12, 15)
   expect one_line([]).bounds == rect(0, 0, 0, 15)
 }
 
@@ -21,7 +21,7 @@ test "runs start at their line's left, and keep their ids" {
 }
 
 test "lines are stacked from the top, with a gap only between them" {
-  lines = [Line { runs: [text(20, 5)] }, Line { runs: [] }, Line { runs: [text(1, 9)] }]
+  lines = [Line { runs: [leaf(20, 5)] }, Line { runs: [] }, Line { runs: [leaf(1, 9)] }]
   layout = lay_out(lines, small_font, Options { top: 100, gap: 2 })
   expect layout.lines.map(levels) == [(100, 120, 125), (127, 139, 142), (144, 156, 165)]
 }

@@ -50,7 +50,7 @@ fn list_runs(edit listed: List<Listed>, runs: [Run], boxes: [Listed]) {
   }
 }
 
-fn expect_model(lines: [Line], pieces: [Piece]) {
+fn expect_linked_as_in_model(lines: [Line], pieces: [Piece]) {
   var listed = List<Listed>()
   for line in lines { list_runs(edit listed, line.runs, []) }
   expect pieces.map(piece => piece.id) == listed.map(run => run.id)
@@ -67,7 +67,7 @@ fn expect_model(lines: [Line], pieces: [Piece]) {
 }
 
 // This doesn't know which runs are parts. It paints each id's pieces, and counts what's covered.
-fn expect_no_harm(pieces: [Piece]) {
+fn expect_whole_runs(pieces: [Piece]) {
   for _, run in pieces.group_by(piece => piece.id) {
     var painted = Set<(Int, Int)>()
     for piece in run {
@@ -97,16 +97,16 @@ test "a run is padded just where its pieces start and end" (tokens: List<Token>,
 }
 
 test "a whole width is just what its id's pieces cover" (tokens: List<Token>) {
-  expect_no_harm(lay_out(read_lines(tokens), small_font).pieces())
+  expect_whole_runs(lay_out(read_lines(tokens), small_font).pieces())
 }
 
 test "pieces are linked as in the model" (tokens: List<Token>) {
   lines = read_lines(tokens)
-  expect_model(lines, lay_out(lines, small_font).pieces())
+  expect_linked_as_in_model(lines, lay_out(lines, small_font).pieces())
 }
 
 test "they are at any size, with any ids" (lines: List<Line>) {
-  expect_model(lines, lay_out(lines, small_font).pieces())
+  expect_linked_as_in_model(lines, lay_out(lines, small_font).pieces())
 }
 
 const alphabet: List<Token> = [
@@ -126,8 +126,8 @@ test "every paragraph of six tokens is linked as in the model, and does no harm"
     lines = read_lines(tokens, padding)
     layout = lay_out(lines, small_font)
     pieces = layout.pieces()
-    expect_model(lines, pieces)
-    expect_no_harm(pieces)
+    expect_linked_as_in_model(lines, pieces)
+    expect_whole_runs(pieces)
     expect_padded_once(layout, padding)
   }
 }

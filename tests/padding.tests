@@ -1,12 +1,10 @@
-import baselines { Caret, Line, Metrics, Padding, PlacedLine, Run, lay_out }
-import ./helpers { font, levels, lines_of, pad, rect, spaced_font, text, x_span, y_span }
-
-fn line_with(take run: Run) -> PlacedLine { lay_out([Line { runs: [run] }], spaced_font).lines[0] }
+import baselines { Caret, Line, Metrics, Padding, Run, lay_out }
+import ./helpers { font, leaf, levels, lines_of, one_line, pad, rect, spaced_font, x_span, y_span }
 
 test "a tied run's padding is part of its room" {
   lines = lay_out(
     lines_of([
-      [text(22, 0, :top)],
+      [leaf(22, 0, :top)],
       [Run.leaf(1, Metrics { ascent: 22, line_height: 30 }, 10, :top)],
       [Run.leaf(2, Metrics { ascent: 22 }, 10, :bottom, Padding { top: 2, bottom: 2 })],
     ]),
@@ -20,32 +18,31 @@ test "a tied run's padding is part of its room" {
 test "a room has the larger of leading and padding on each side, and neither moves a superscript" {
   metrics = Metrics { ..spaced_font, line_height: 40 }
   padding = Padding { top: 12, bottom: 5 }
-  line = line_with(Run.box(1, metrics, [text(11, 3, :superscript)], padding: padding))
+  line = one_line([Run.box(1, metrics, [leaf(11, 3, :superscript)], padding: padding)], spaced_font)
   expect levels(line) == (0, 27, 42)
   expect y_span(line.runs[0].bounds) == (0, 36) and y_span(line.runs[0].content) == (12, 31)
   expect line.runs[1].baseline == 21
 }
 
 test "a padded run is aligned by its content, and its line grows to hold the padding" {
-  line = line_with(Run.leaf(1, Metrics { ascent: 8, descent: 2 }, 10, :text_top, pad(1, 3, 2, 0)))
+  line = one_line(
+    [Run.leaf(1, Metrics { ascent: 8, descent: 2 }, 10, :text_top, pad(1, 3, 2, 0))],
+    spaced_font,
+  )
   expect line.bounds == rect(0, 0, 13, 25) and line.baseline == 18
   expect line.runs[0].baseline == 11
   expect line.runs[0].bounds == rect(0, 0, 13, 13) and line.runs[0].content == rect(1, 3, 11, 13)
 }
 
-fn leaf(id: Int, width: Int, padding: Padding = Padding {}) -> Run {
-  Run.leaf(id, spaced_font, width, padding: padding)
-}
-
-fn code_span(take runs: List<Run>) -> Run {
+fn padded_box(take runs: List<Run>) -> Run {
   Run.box(9, spaced_font, runs, padding: pad(4, 2, 6, 2))
 }
 
 test "a broken run is padded at its start and its end, and not at the breaks" {
   lines = lines_of([
-    [leaf(1, 50), code_span([leaf(2, 30)])],
-    [code_span([leaf(3, 70)])],
-    [code_span([leaf(4, 20)]), leaf(5, 10)],
+    [Run.leaf(1, spaced_font, 50), padded_box([Run.leaf(2, spaced_font, 30)])],
+    [padded_box([Run.leaf(3, spaced_font, 70)])],
+    [padded_box([Run.leaf(4, spaced_font, 20)]), Run.leaf(5, spaced_font, 10)],
   ])
   layout = lay_out(lines, spaced_font)
   expect layout.lines.map(line => line.baseline) == [17, 41, 65]
@@ -63,7 +60,10 @@ test "a broken run is padded at its start and its end, and not at the breaks" {
 
 test "an inner run has no padding at its sides, and an empty box has both" {
   empty = Run.box(5, spaced_font, [], padding: pad(1, 0, 2, 0))
-  layout = lay_out(lines_of([[code_span([leaf(9, 30, pad(4, 2, 6, 2)), empty])]]), spaced_font)
+  layout = lay_out(
+    lines_of([[padded_box([Run.leaf(9, spaced_font, 30, padding: pad(4, 2, 6, 2)), empty])]]),
+    spaced_font,
+  )
   runs = layout.lines[0].runs
   expect runs.map(run => x_span(run.bounds)) == [(0, 43), (4, 34), (34, 37)]
   expect runs.map(run => x_span(run.content)) == [(4, 37), (4, 34), (35, 35)]
@@ -75,18 +75,26 @@ test "an inner run has no padding at its sides, and an empty box has both" {
 }
 
 test "a start or an end that has no padding doesn't pass its turn to another part" {
-  lines = lines_of([[leaf(1, 10)], [leaf(1, 10, pad(4, 0, 6, 0))], [], [leaf(1, 0)]])
+  lines = lines_of([
+    [Run.leaf(1, spaced_font, 10)],
+    [Run.leaf(1, spaced_font, 10, padding: pad(4, 0, 6, 0))],
+    [],
+    [Run.leaf(1, spaced_font, 0)],
+  ])
   expect lay_out(lines, spaced_font).lines.map(line => line.bounds.right) == [10, 10, 0, 0]
 }
 
 test "a paragraph's only padding may be on one side, deep in its last line" {
-  deep = leaf(1, 10, each(Padding { left: 3 }, Padding { right: 3 }))
+  deep = Run.leaf(1, spaced_font, 10, padding: each(Padding { left: 3 }, Padding { right: 3 }))
   nest = Run.box(2, spaced_font, [
-    leaf(3, 0),
+    Run.leaf(3, spaced_font, 0),
     Run.box(4, spaced_font, [deep]),
     Run.box(5, spaced_font, []),
   ])
-  expect lay_out(lines_of([[leaf(6, 10)], [nest]]), spaced_font).lines[1].bounds.right == 13
+  expect lay_out(
+    lines_of([[Run.leaf(6, spaced_font, 10)], [nest]]),
+    spaced_font,
+  ).lines[1].bounds.right == 13
 }
 
 test "a line height and all four paddings can be the largest size" {

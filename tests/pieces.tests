@@ -1,5 +1,5 @@
 import baselines { Line, Piece, PlacedRun, Run, lay_out }
-import ./helpers { rect, small_font, text }
+import ./helpers { leaf, rect, small_font }
 
 const link = 1
 
@@ -12,7 +12,7 @@ fn link_pieces(lines: [Line]) -> List<Piece> {
 test "a run that crosses three lines has one start, one end, and a running offset" {
   pieces = link_pieces([
     Line { runs: [Run.leaf(2, small_font, 40), link_around(Run.leaf(3, small_font, 20))] },
-    Line { runs: [link_around(text(30, 3))] },
+    Line { runs: [link_around(leaf(30, 3))] },
     Line { runs: [link_around(Run.leaf(4, small_font, 5)), Run.leaf(5, small_font, 9)] },
   ])
 
@@ -25,16 +25,16 @@ test "a run that crosses three lines has one start, one end, and a running offse
 }
 
 test "a run that isn't broken is one piece with both ends" {
-  [piece] = link_pieces([Line { runs: [link_around(text(1, 1))] }]) else panic("not one piece")
+  [piece] = link_pieces([Line { runs: [link_around(leaf(1, 1))] }]) else panic("not one piece")
   expect piece.is_first and piece.is_last and piece.offset == 0 and piece.whole_width == 10
 }
 
 test "a run carries on past an empty part, an empty line or another run" {
-  part = link_around(text(1, 1))
+  part = link_around(leaf(1, 1))
   pieces = link_pieces([
     Line { runs: [Run.box(link, small_font, [])] },
     Line { runs: [] },
-    Line { runs: [part, text(1, 1), part] },
+    Line { runs: [part, leaf(1, 1), part] },
   ])
   expect pieces.map(piece => (piece.is_first, piece.is_last, piece.offset))
     == [(true, false, 0), (false, false, 0), (false, true, 10)]

@@ -1,11 +1,11 @@
 import baselines { Caret, Layout, Line, Metrics, NoSuchLine, Options, Run, lay_out }
-import ./helpers { lines_of, rect, small_font, text, y_span }
+import ./helpers { leaf, lines_of, rect, small_font, y_span }
 
 // The lines span 0 to 15, 19 to 52, 56 to 71 and 75 to 90. The third is empty.
 fn paragraph() -> Layout {
   lines = [
     Line { runs: [Run.leaf(1, small_font, 80)], left: 20 },
-    Line { runs: [Run.leaf(2, small_font, 50), text(30, 0)] },
+    Line { runs: [Run.leaf(2, small_font, 50), leaf(30, 0)] },
     Line { runs: [] },
     Line { runs: [Run.leaf(3, small_font, 40)] },
   ]
