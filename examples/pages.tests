@@ -2,8 +2,8 @@
 
 import baselines { Piece }
 import system { FakeStdout }
-import ../tests/helpers { font, pad }
-import ../tests/readme { expect_shown }
+import ../test/helpers { font, pad }
+import ../test/readme { expect_shown }
 
 test "the example's page is on the grid, and carries on the link" with Console = FakeStdout.new() {
   main()

@@ -1,5 +1,5 @@
 import system { FakeStdout }
-import ../tests/readme { expect_shown }
+import ../test/readme { expect_shown }
 
 test "the first example prints what README.md says" with Console = FakeStdout.new() {
   expect main() == 0

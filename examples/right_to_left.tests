@@ -1,8 +1,8 @@
 // Checks what's on the page when right-to-left text is passed and drawn as README.md says.
 
 import system { FakeStdout }
-import ../tests/helpers { font, x_span }
-import ../tests/readme { expect_shown }
+import ../test/helpers { font, x_span }
+import ../test/readme { expect_shown }
 
 test "the example pads its link's ends, and selects what's between its carets"
     with Console = FakeStdout.new() {

@@ -1,7 +1,7 @@
 // Runs the code in README.md that isn't a whole program.
 
 import baselines { Grid, Line, Metrics, Options, Padding, Run, lay_out }
-import ../tests/helpers { font }
+import ../test/helpers { font }
 
 test "the snippet of a line height and padding gives a span that fits in the leading" {
   body = Metrics { ascent: 15, descent: 4, line_height: 24 }

@@ -1,5 +1,45 @@
 import baselines { Caret, Grid, Layout, Line, Metrics, Options, Run, lay_out }
-import ./helpers { font, leaf, levels, lines_of, pad, rect, spaced_font, y_span }
+import ./helpers { font, leaf, levels, lines_of, pad, rect, small_font, spaced_font, y_span }
+
+const empty_line = Line { runs: [] }
+
+fn baselines_of(lines: [Line], options: Options) -> List<Int> {
+  lay_out(lines, small_font, options).lines.map(line => line.baseline)
+}
+
+test "a tall line skips grid lines, and keeps its height" {
+  layout = lay_out([empty_line, Line { runs: [leaf(25, 3)] }, empty_line], small_font, Options {
+    grid: Grid { step: 20 },
+  })
+
+  expect layout.lines.map(levels) == [(8, 20, 23), (35, 60, 63), (68, 80, 83)]
+}
+
+test "a baseline that's already on the grid stays, unless the gap pushes it off" {
+  grid = Grid { step: 15, origin: 12 }
+  expect baselines_of([empty_line, empty_line], Options { grid }) == [12, 27]
+  expect baselines_of([empty_line, empty_line], Options { grid, gap: 1 }) == [12, 42]
+}
+
+test "the grid goes on above its origin, and above zero" {
+  grid = Grid { step: 20, origin: 1005 }
+  expect baselines_of([empty_line, empty_line], Options { top: -50, grid }) == [-35, -15]
+}
+
+test "only the line's own baseline snaps, and tied runs move with their line" {
+  runs: List<Run> = [leaf(30, 0, :bottom), leaf(4, 1, :top), leaf(4, 1, :raise(3))]
+  line = lay_out([Line { runs }], small_font, Options { grid: Grid { step: 20 } }).lines[0]
+  expect levels(line) == (13, 40, 43)
+  expect line.runs.map(run => run.baseline) == [43, 17, 37]
+}
+
+test "a paragraph may be as far from the grid's origin as their types allow" {
+  top = each(1 << 60, -(1 << 60))
+  grid = Grid { step: 1 << 32, origin: -top }
+  expect baselines_of([empty_line], Options { top, grid }) == [top + (1 << 32)]
+}
+
+// The rest are about a grid's tolerance.
 
 const word = Run.leaf(1, font, 100)
 const code_span = Run.leaf(2, font, 100, padding: pad(0, 3, 0, 3))
@@ -99,4 +139,12 @@ test "a top run inside a bottom box keeps to its own edge when its line moves up
   expect lines.map(levels) == [(9, 24, 28), (30, 48, 52)]
   expect y_span(lines[1].runs[1].bounds) == (30, 52) and lines[1].runs[1].baseline == 47
   expect y_span(lines[1].runs[2].bounds) == (30, 36)
+}
+
+test "a line that moved up doesn't when it's the first of a call" {
+  lines = lines_of([[word], [code_span], [Run.leaf(3, font, 100)]])
+  options = options_with(3)
+  expect lay_out(lines, font, options).lines.map(line => line.baseline) == [24, 48, 72]
+  expect lay_out(lines[1..], font, Options { ..options, top: 33 }).lines.map(line => line.baseline)
+    == [72, 96]
 }

@@ -1,7 +1,59 @@
-// Runs that are inside a box with their own id.
+// Examples of how runs that share an id are linked. pieces_model.tests has the generated ones.
 
 import baselines { Line, Piece, Run, lay_out }
-import ./helpers { font, lines_of, link_of, pad, x_span }
+import ./helpers { font, leaf, lines_of, link_of, pad, rect, small_font, x_span }
+
+const link = 1
+
+fn link_around(take run: Run) -> Run { Run.box(link, small_font, [run]) }
+
+fn link_pieces(lines: [Line]) -> List<Piece> {
+  lay_out(lines, small_font).pieces().filter(piece => piece.id == link)
+}
+
+test "a run that crosses three lines has one start, one end, and a running offset" {
+  pieces = link_pieces([
+    Line { runs: [Run.leaf(2, small_font, 40), link_around(Run.leaf(3, small_font, 20))] },
+    Line { runs: [link_around(leaf(30, 3))] },
+    Line { runs: [link_around(Run.leaf(4, small_font, 5)), Run.leaf(5, small_font, 9)] },
+  ])
+
+  expect pieces.map(piece => piece.bounds)
+    == [rect(40, 0, 60, 15), rect(0, 33, 10, 48), rect(0, 48, 5, 63)]
+  expect pieces.map(piece => (piece.line, piece.baseline)) == [(0, 12), (1, 45), (2, 60)]
+  expect pieces.map(piece => (piece.is_first, piece.is_last))
+    == [(true, false), (false, false), (false, true)]
+  expect pieces.map(piece => (piece.offset, piece.whole_width)) == [(0, 35), (20, 35), (30, 35)]
+}
+
+test "a run that isn't broken is one piece with both ends" {
+  [piece] = link_pieces([Line { runs: [link_around(leaf(1, 1))] }]) else panic("not one piece")
+  expect piece.is_first and piece.is_last and piece.offset == 0 and piece.whole_width == 10
+}
+
+test "a run carries on past an empty part, an empty line or another run" {
+  part = link_around(leaf(1, 1))
+  pieces = link_pieces([
+    Line { runs: [Run.box(link, small_font, [])] },
+    Line { runs: [] },
+    Line { runs: [part, leaf(1, 1), part] },
+  ])
+  expect pieces.map(piece => (piece.is_first, piece.is_last, piece.offset))
+    == [(true, false, 0), (false, false, 0), (false, true, 10)]
+}
+
+test "a link is one run within a call, and a whole run in each of two" {
+  part = Run.leaf(9, font, 30, padding: pad(4, 0, 4, 0))
+  lines = lines_of([[part], [part]])
+  together = lay_out(lines, font).pieces()
+  expect together.map(piece => piece.bounds.width()) == [34, 34]
+  expect together.map(link_of) == [(9, :start, 0, 68), (9, :end, 34, 68)]
+
+  apart = lay_out(each(lines[..1], lines[1..]), font).pieces()
+  expect apart.map(piece => (piece.bounds.width(), link_of(piece))) == [(38, (9, :both, 0, 38))]
+}
+
+// The rest are about inner runs, which are inside a box with their own id.
 
 fn pieces_of(take runs: List<Run>, left: Int = 0) -> List<Piece> {
   lay_out([Line { runs, left }], font).pieces()

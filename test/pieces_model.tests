@@ -1,7 +1,7 @@
 // Checks how pieces are linked, on paragraphs that have so few ids that they often share one. The
 // model is written from the rules, and works on the nested input.
 
-import baselines { Align, Layout, Line, Padding, Piece, Run, lay_out }
+import baselines { Align, Layout, Line, Padding, Piece, PlacedRun, Run, lay_out }
 import ./helpers { small_font }
 
 type Id = Int where 0 <= it <= 2
@@ -129,5 +129,40 @@ test "every paragraph of six tokens is linked as in the model, and does no harm"
     expect_linked_as_in_model(lines, pieces)
     expect_whole_runs(pieces)
     expect_padded_once(layout, padding)
+  }
+}
+
+fn is_inner(run: PlacedRun, runs: [PlacedRun]) -> Bool {
+  var parent = run.parent
+  while parent is some(box) {
+    if runs[box].id == run.id { return true }
+    parent = runs[box].parent
+  }
+
+  false
+}
+
+test "each piece agrees with a search of the others" (lines: List<Line>) {
+  layout = lay_out(lines, small_font)
+  pieces = layout.pieces()
+  runs = layout.lines.flat_map(line => line.runs)
+  expect pieces.map(piece => (piece.id, piece.bounds, piece.baseline))
+    == runs.map(run => (run.id, run.bounds, run.baseline))
+  for at, line in layout.lines {
+    expect pieces.count(piece => piece.line == at) == line.runs.size
+  }
+
+  expect pieces.map(piece => piece.line).is_sorted()
+
+  // The parts are linked as if the inner runs weren't there.
+  is_part = layout.lines.flat_map(line => line.runs.map(run => not is_inner(run, line.runs)))
+  part_indexes = List.filled_by(runs.size, at => at).filter(at => is_part[at])
+  parts = part_indexes.map(at => runs[at])
+  for at, piece in part_indexes.map(index => pieces[index]) {
+    earlier = parts[..at].filter(run => run.id == piece.id)
+    onward = parts[at..].filter(run => run.id == piece.id)
+    expect piece.is_first == earlier.is_empty() and piece.is_last == (onward.size == 1)
+    expect piece.offset == earlier.sum(run => run.bounds.right - run.bounds.left)
+    expect piece.whole_width == piece.offset + onward.sum(run => run.bounds.right - run.bounds.left)
   }
 }
