@@ -4,7 +4,7 @@ import system { FakeStdout }
 import ../test/helpers { font, x_span }
 import ../test/readme { expect_shown }
 
-test "the example pads its link's ends, and selects what's between its carets"
+test "the right-to-left example pads its link's ends, and selects what's between its carets"
     with Console = FakeStdout.new() {
   expect main() == 0
   expect Console.out.utf8_lossy().lines() == [
@@ -98,7 +98,7 @@ fn covered(rects: [Rect]) -> List<(Int, Int)> {
 
 fn places(cells: [Cell]) -> List<(Int, Int)> { cells.map(cell => (cell.line, cell.x)).sorted() }
 
-test "any run is padded only where its reading starts and ends" (
+test "any right-to-left run is padded only where its reading starts and ends" (
   first: Row,
   rest: List<Row>,
   margin: i16,
@@ -116,7 +116,7 @@ test "any run is padded only where its reading starts and ends" (
 // A pointer's line, and how far it is to the left of where that line starts.
 data Pointer { line: u8, along: Int where -2 <= it <= 20 }
 
-test "any selection is just what's read between its carets" (
+test "any right-to-left selection is just what's read between its carets" (
   first: Row,
   rest: List<Row>,
   margin: i16,

@@ -59,7 +59,7 @@ test "a line that misses the grid by no more than the tolerance moves up to it" 
   expect layout.pieces().map(piece => y_span(piece.bounds)) == [(9, 28), (30, 55), (57, 76)]
 }
 
-test "selecting and pointing go by where the lines end up" {
+test "selecting and pointing go by where the grid moves the lines" {
   layout = stack([word, code_span, word], options_with(3))
   expect layout.selection(Caret { line: 0, x: 10 }, Caret { line: 2, x: 20 })
     == [rect(10, 9, 100, 30), rect(0, 30, 100, 57), rect(0, 57, 20, 76)]
@@ -77,7 +77,7 @@ test "a paragraph's first line never moves up" {
     == [(33, 48, 52), (57, 72, 76)]
 }
 
-test "a miss is measured the same way above the grid's origin" {
+test "a line above the grid's origin moves up or down by its miss, as one below it does" {
   options = Options { top: -100, gap: 5, grid: Grid { step: 24, origin: -7, tolerance: 4 } }
   expect stack([leaf(15, 4), leaf(19, 4), leaf(20, 4)], options).lines.map(levels)
     == [(-94, -79, -75), (-74, -55, -51), (-27, -7, -3)]
@@ -117,7 +117,7 @@ test "no tolerance moves a line up into empty leading" {
   expect layout.lines.map(line => line.baseline) == [24, 72, 96]
 }
 
-test "a line height that gives some of its leading to the gap has that room" {
+test "a line can move up if some of the font's line height is given to the gap" {
   options = Options { gap: 3, grid: Grid { step: 24, tolerance: 3 } }
   layout =
     lay_out(lines_of([[word], [code_span], [word]]), Metrics { ..font, line_height: 21 }, options)
@@ -141,7 +141,7 @@ test "a top run inside a bottom box keeps to its own edge when its line moves up
   expect y_span(lines[1].runs[2].bounds) == (30, 36)
 }
 
-test "a line that moved up doesn't when it's the first of a call" {
+test "a line that moves up in a whole paragraph moves down if a separate call starts with it" {
   lines = lines_of([[word], [code_span], [Run.leaf(3, font, 100)]])
   options = options_with(3)
   expect lay_out(lines, font, options).lines.map(line => line.baseline) == [24, 48, 72]

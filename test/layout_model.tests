@@ -199,7 +199,7 @@ test "every small line of three runs matches the model" {
   expect_model_of_any_three(leaves, sizes[1])
 }
 
-test "they do with line heights and padding too" {
+test "every small line of three runs with line heights and padding matches the model" {
   padded: List<Run> = [
     Run.leaf(0, Metrics { ..sizes[0], line_height: 7 }, 1, padding: pad(1, 3, 2, 1)),
     Run.leaf(0, Metrics { ..sizes[1], line_height: 8 }, 1, padding: pad(0, 0, 4, 3)),

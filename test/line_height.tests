@@ -14,7 +14,7 @@ test "a superscript or a subscript that fits in the font's leading moves no line
   expect y_span(lines[2].runs[1].bounds) == (57, 71)
 }
 
-test "on a grid of the line height, those lines skip no grid line" {
+test "on a grid of the line height, a superscript or a subscript skips no grid line" {
   lines = lay_out(lines_with_scripts(), spaced_font, Options { grid: Grid { step: 24 } }).lines
   expect lines.map(levels) == [(7, 24, 31), (31, 48, 55), (55, 72, 79)]
 }
@@ -36,6 +36,7 @@ test "a tied run's room is what touches the edge, and what enlarges the line" {
   ).lines
   expect lines.map(levels) == [(0, 17, 24), (24, 41, 54)]
   expect lines.map(line => y_span(line.runs[0].bounds)) == [(0, 22), (28, 50)]
+  expect lines.map(line => y_span(line.runs[0].content)) == [(0, 22), (28, 50)]
 }
 
 test "the text stays by the tied run with the taller room" {

@@ -2,17 +2,10 @@ import baselines { Caret, Line, Metrics, Padding, Run, lay_out }
 import ./helpers { font, leaf, levels, lines_of, one_line, pad, rect, spaced_font, x_span, y_span }
 
 test "a tied run's padding is part of its room" {
-  lines = lay_out(
-    lines_of([
-      [leaf(22, 0, :top)],
-      [Run.leaf(1, Metrics { ascent: 22, line_height: 30 }, 10, :top)],
-      [Run.leaf(2, Metrics { ascent: 22 }, 10, :bottom, Padding { top: 2, bottom: 2 })],
-    ]),
-    spaced_font,
-  ).lines
-  expect lines.map(levels) == [(0, 17, 24), (24, 41, 54), (54, 73, 80)]
-  expect lines.map(line => y_span(line.runs[0].bounds)) == [(0, 22), (28, 50), (54, 80)]
-  expect lines.map(line => y_span(line.runs[0].content)) == [(0, 22), (28, 50), (56, 78)]
+  icon = Run.leaf(2, Metrics { ascent: 22 }, 10, :bottom, Padding { top: 2, bottom: 2 })
+  line = one_line([icon], spaced_font)
+  expect levels(line) == (0, 19, 26)
+  expect y_span(line.runs[0].bounds) == (0, 26) and y_span(line.runs[0].content) == (2, 24)
 }
 
 test "a room has the larger of leading and padding on each side, and neither moves a superscript" {

@@ -84,7 +84,7 @@ test "a run is an inner one at any depth, whatever its alignment and the boxes b
   expect link_of(pieces[2]) == (5, :both, 0, 11)
 }
 
-test "a run after the box is the next part" {
+test "a run that follows a box with its id is the next part" {
   expect pieces_of([Run.box(9, font, [Run.leaf(9, font, 30)]), Run.leaf(9, font, 5)]).map(link_of)
     == [(9, :start, 0, 35), (9, :neither, 0, 35), (9, :end, 30, 35)]
 }

@@ -100,12 +100,12 @@ test "a whole width is just what its id's pieces cover" (tokens: List<Token>) {
   expect_whole_runs(lay_out(read_lines(tokens), small_font).pieces())
 }
 
-test "pieces are linked as in the model" (tokens: List<Token>) {
+test "pieces that often share ids are linked as in the model" (tokens: List<Token>) {
   lines = read_lines(tokens)
   expect_linked_as_in_model(lines, lay_out(lines, small_font).pieces())
 }
 
-test "they are at any size, with any ids" (lines: List<Line>) {
+test "pieces of any size, with any ids, are linked as in the model" (lines: List<Line>) {
   expect_linked_as_in_model(lines, lay_out(lines, small_font).pieces())
 }
 
@@ -119,7 +119,7 @@ const alphabet: List<Token> = [
   :new_line(-1),
 ]
 
-test "every paragraph of six tokens is linked as in the model, and does no harm" {
+test "every paragraph of six tokens is linked as in the model, in whole runs that are padded once" {
   padding = each(Padding {}, Padding { left: 1, right: 2 })
   for number in 0..alphabet.size.pow(6) {
     tokens = List.filled_by(6, at => alphabet[number / alphabet.size.pow(at) % alphabet.size])
@@ -142,7 +142,9 @@ fn is_inner(run: PlacedRun, runs: [PlacedRun]) -> Bool {
   false
 }
 
-test "each piece agrees with a search of the others" (lines: List<Line>) {
+test "each part's ends, offset and whole width agree with a search of its id's other parts" (
+  lines: List<Line>,
+) {
   layout = lay_out(lines, small_font)
   pieces = layout.pieces()
   runs = layout.lines.flat_map(line => line.runs)
