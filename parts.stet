@@ -7,9 +7,10 @@ part of baselines
 type Role =
   // It's the first part. It's also the end, until another part comes.
   | start
-  // It's the part after this one, and takes over from it as the end.
+  // It's the next part after the one at this index, and takes over from it as the end.
   | part_after(Size)
-  // Some box around it has its id, and this is the outermost, which is a part.
+  // It's an inner run, since some box around it has its id. The outermost such box is a part, and
+  // is at this index.
   | inside(Size)
 
 // `depth` is the number of boxes around the part.
@@ -60,12 +61,13 @@ inline fn PartFinder.add(
   }
 
   // No part is inside another with its id, so only the latest one can be around this run.
+  // If it is, it's still in `boxes`, at its own depth.
   if @boxes.get(latest.depth) == latest.index { return :inside(latest.index) }
   :part_after(replace(edit latest, here).index)
 }
 
-// Returns the last part so far of an id that has been added.
-inline fn PartFinder.end_of(self, id: Int) -> Size {
+// Returns the index of an id's latest part. Once every run is added, that's the id's end.
+inline fn PartFinder.latest_part(self, id: Int) -> Size {
   proved require @latest_parts.has(id)
 
   @latest_parts[id].index

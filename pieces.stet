@@ -133,7 +133,7 @@ inline fn share_whole_widths(edit pieces: [Piece], finder: PartFinder, runs: Pro
 
     proof has_its_part(runs, at)
     if not pieces[at].is_last {
-      pieces[at].whole_width = pieces[finder.end_of(pieces[at].id)].whole_width
+      pieces[at].whole_width = pieces[finder.latest_part(pieces[at].id)].whole_width
     }
   }
 }
