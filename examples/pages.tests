@@ -3,7 +3,7 @@
 import baselines { Piece }
 import system { FakeStdout }
 import ../test/helpers { font, pad }
-import ../test/readme { expect_shown }
+import ../test/readme { expect_named }
 
 test "the example's page is on the grid, and carries on the link" with Console = FakeStdout.new() {
   main()
@@ -12,7 +12,7 @@ test "the example's page is on the grid, and carries on the link" with Console =
     "line: y 33 to 52, baseline 48",
     "link: 34 wide, starts here: false",
   ]
-  expect_shown("pages.stet", Console.out)
+  expect_named("pages.stet")
 }
 
 // The y of each line's top, baseline and bottom on a page, and the page's pieces.

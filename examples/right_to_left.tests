@@ -2,7 +2,7 @@
 
 import system { FakeStdout }
 import ../test/helpers { font, x_span }
-import ../test/readme { expect_shown }
+import ../test/readme { expect_named }
 
 test "the right-to-left example pads its link's ends, and selects what's between its carets"
     with Console = FakeStdout.new() {
@@ -13,7 +13,7 @@ test "the right-to-left example pads its link's ends, and selects what's between
     "selected: x 0 to 20, y 0 to 19",
     "selected: x 120 to 134, y 19 to 38",
   ]
-  expect_shown("right_to_left.stet", Console.out)
+  expect_named("right_to_left.stet")
 }
 
 // What's on the page: each run's bounds and content, and the selection.

@@ -16,6 +16,11 @@ pub fn expect_shown(name: Str, output: [u8]) {
   )
 }
 
+// Expects README.md to send its reader to a program that it only quotes from.
+pub fn expect_named(name: Str) {
+  expect examples.any(file => file.0 == name) and readme().contains("examples/{name}")
+}
+
 // Puts a newline on both sides of each line, so that only whole lines match.
 fn unindented(code: Str) -> Text { code.lines().map(line => "\n{line.trim()}\n").join("") }
 
