@@ -74,7 +74,6 @@ fn group_items(items: [Item], font: Metrics) -> Grouping {
     invariant grouping.spots.size == at
     invariant is_grouping_of(grouping, items, font)
     invariant grouping.tied.size == items.map(entry_of)[..at].count(is_tied)
-    invariant reaches_at_most(grouping, (2 * at + 1) * (1 << 32))
     invariant every spot in grouping.spots { spot.rise.abs() <= at * (1 << 32) }
 
     run = item.run
@@ -130,9 +129,7 @@ fn Grouping.tallest_tied(self) -> (Int, Int) {
   claim is_tallest_at(:top, result.0, @tied) and is_tallest_at(:bottom, result.1, @tied)
 
   var top = 0, bottom = 0
-  for at, group in @tied {
-    invariant is_tallest_at(:top, top, @tied[..at]) and is_tallest_at(:bottom, bottom, @tied[..at])
-
+  for group in @tied {
     match group.edge {
       :top => top = max(top, group.room.height())
       :bottom => bottom = max(bottom, group.room.height())

@@ -54,13 +54,14 @@ pub fn Layout.pieces(self) -> List<Piece> {
   var pieces = List<Piece>(), finder = PartFinder {}
   for index, line in @lines {
     invariant pieces.size == finder.count == nodes_in(@lines[..index]).size
+
+    // The pieces so far are those of a paragraph that stops here, apart from some whole widths.
     invariant has_found_parts(finder, runs) and are_linked_so_far(pieces, runs)
 
     spec start = pieces.size
     proof line_has_its_nodes(@lines, index)
     for at, run in line.runs {
       invariant pieces.size == finder.count == start + at
-      invariant has_found_parts(finder, runs) and are_linked_so_far(pieces, runs)
 
       role = finder.add(run.id, at, run.parent, proof_only(runs))
       add_piece(edit pieces, run, index, role, proof_only(runs))
@@ -86,7 +87,6 @@ inline fn add_piece(
   claim if fits_int(end_of(runs[at])) { too_large never called }
   claim pieces.size == at + 1 and are_linked_so_far(pieces, runs)
 
-  proof width_grows(runs, run.id, 0, at)
   (offset, whole_width) = match role {
     :start => {
       proof no_part_adds_no_width(runs, run.id, at)
