@@ -45,6 +45,19 @@ test "every size can be the largest at once, at either end of the coordinates" {
   ]
 }
 
+test "a line with the largest bottom run snaps to a grid whose origin is farthest above" {
+  options = Options { top: farthest, grid: Grid { step: largest, origin: -farthest } }
+  line = lay_out([Line { runs: [leaf(largest, largest, :bottom)] }], font, options).lines[0]
+  expect levels(line) == (farthest + 4, farthest + 2 * largest, farthest + 2 * largest + 4)
+}
+
+test "a line with the largest top run snaps to a grid whose origin is farthest below" {
+  options = Options { top: -farthest, grid: Grid { step: largest, origin: farthest } }
+  line = lay_out([Line { runs: [leaf(largest, largest, :top)] }], font, options).lines[0]
+  baseline = -farthest + largest
+  expect levels(line) == (baseline - 15, baseline, baseline - 15 + 2 * largest)
+}
+
 test "a run may have 1,001 parts of the largest width on one line" {
   runs = List.filled(1_001, Run.leaf(1, font, largest))
   last = lay_out([Line { runs }], font).pieces()[1_000]
