@@ -11,7 +11,7 @@ None.
 5. **Runs with one id are one run, however far apart they are in the paragraph,** and each call of `lay_out` is one whole paragraph. The run has a piece for each of its parts. It has exactly one start and one end, and only those get its left and its right padding. Its whole width counts no stretch of a line twice, and each of its pieces lies between 0 and that width.
 6. **A selection covers just what's between its carets,** with no stripes between lines and nothing painted twice.
 7. **A paragraph of up to 100 million lines and runs is laid out, and gives its pieces, without a panic,** whatever their ids, widths, line heights and padding. A distance that's too large panics, and never wraps around.
-8. **Following README.md works.** Each example gives what it says. In a right-to-left paragraph that's passed and drawn as it says, rules 5 and 6 hold on the page.
+8. **Following README.md works.** The package can be added to a program with no error, and nothing in it is reported there as unproved. Each example gives what it says. In a right-to-left paragraph that's passed and drawn as it says, rules 5 and 6 hold on the page.
 
 ## Other rules
 - A third, a fifth or a half of a parent's size is rounded down to a whole unit. A `:middle` run that can't be centered exactly is half a unit low.

@@ -1,6 +1,7 @@
 #!/bin/sh
-# Follows README.md as a new user would: adds the package to a new program, and runs the first
-# example there.
+# Follows README.md as a new user would: adds the package to a new program, and releases the first
+# example there. What's proved in the package's own folder may not be in a user's copy, so all of
+# that copy's guards and claims are proved too.
 
 set -eu
 
@@ -8,13 +9,14 @@ package=$PWD
 work=$(mktemp -d)
 trap 'rm -rf "$work"' EXIT
 
-# Runs a stet command, and expects it to pass.
+# Runs a stet command, and expects it to pass with nothing reported as unproved.
 passes() {
   status=0
   stet "$@" > "$work/log" 2>&1 || status=$?
-  if [ "$status" -ne 0 ] || ! grep -q "^$1: passed\.$" "$work/log"; then
+  if [ "$status" -ne 0 ] || ! grep -q "^$1: passed" "$work/log" \
+      || grep -qiE "unproved|not proved" "$work/log"; then
     cat "$work/log"
-    echo "'stet $*' should pass. Its status was $status."
+    echo "'stet $*' should pass, with nothing unproved. Its status was $status."
     exit 1
   fi
 }
@@ -29,8 +31,9 @@ cd "$work"
 stet new trial tool empty > /dev/null
 cd trial
 passes add "$package" local/baselines
+passes prove deps
 
 first_block stet > src/main.stet
-stet build -o "$work/example"
-"$work/example" > "$work/printed"
+passes release
+out/main > "$work/printed"
 first_block text | diff - "$work/printed"
