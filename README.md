@@ -165,6 +165,7 @@ Two things are checked as the program runs, and panic: a number that's outside i
 
 ## What's only tested
 - The ranges of the numbers, the default values, `Run.leaf` and `Run.box` are tested, and so is the figure of 100 million in the claims.
+- The package is added to a new program, and its claims are proved again there.
 - The examples on this page are run, and its advice on pages and right-to-left text is tried on generated paragraphs.
 - Speed is measured. A million runs take about 0.15 s to lay out, or up to twice that with padding at their sides, and their pieces take about 0.1 s more.
 

@@ -125,7 +125,7 @@ inline fn Grouping.line_size(self) -> LineSize {
 }
 
 // Returns the heights of the tallest group at the top and at the bottom, or 0 where there's none.
-fn Grouping.tallest_tied(self) -> (Int, Int) {
+fn Grouping.tallest_tied(self) -> (Height, Height) {
   claim is_tallest_at(:top, result.0, @tied) and is_tallest_at(:bottom, result.1, @tied)
 
   var top = 0, bottom = 0

@@ -8,6 +8,10 @@ part of baselines
 type Rise = Int where -(1 << 60) <= it <= 1 << 60
 type Reach = Int where 0 <= it <= (1 << 60) + (1 << 33)
 
+// A group's reach above its baseline plus its reach below. `snap`'s sums rely on this bound, and
+// `stet add` can't prove that they fit if it's only a claim.
+type Height = Int where 0 <= it <= 2 * ((1 << 60) + (1 << 33))
+
 // Where a line can start, and still leave room below for the tallest group.
 type LineTop = Int where -(1 << 60) <= it <= 1 << 62
 
